@@ -1,0 +1,251 @@
+// Reads a design file, whose format README.md describes.
+import scan { Scanner }
+import ./design { Brief, Design, Pairing, Role, Scale, Wish }
+import ./formula { Definitions }
+import ./rgb { Rgb }
+import ./scale { Tone }
+
+// `position` is none if the mistake is something that the whole file lacks.
+pub data Mistake { position: scan.Position? = none, message: Text }
+
+pub fn parse(text: Str) -> Design {
+  var draft = Draft { definitions: Definitions.new() }
+  for statement in statements(text.trim_prefix("\u{feff}")) {
+    var input = scan.new(statement.text, scan.Comments { line: "//" })
+    draft.read_statement(edit input) catch e {
+      position = scan.Position { line: statement.first_line + e.line - 1, column: e.column }
+      fail Mistake { position, message: e.message }
+    }
+  }
+
+  draft.finish()
+}
+
+type Statement { first_line: Int, text: Text }
+
+// A statement is a line together with the indented lines below it.
+fn statements(text: Str) -> List<Statement> {
+  var found = List<Statement>(), previous_line = 0
+  for at, line in text.lines() {
+    if line.is_blank() or line.trim_start().starts_with("//") { continue }
+    number = at + 1
+    if line[0].is_space() and not found.is_empty() {
+      found[found.size - 1].text.add("\n".repeat(number - previous_line) + line)
+    } else {
+      found.push(Statement { first_line: number, text: line })
+    }
+
+    previous_line = number
+  }
+
+  found
+}
+
+// What has been read so far. Every theme has the same roles and pairings, in the same order.
+type Draft {
+  definitions: Definitions,
+  tones: List<Tone>? = none,
+  scales: Map<Text, Scale> = Map(),
+  themes: List<ThemeDraft> = [],
+  role_positions: Map<Text, Size> = Map(),
+}
+
+type ThemeDraft { name: Text, roles: List<Role> = [], pairings: List<Pairing> = [] }
+
+fn Draft.read_statement(edit self, edit input: Scanner) {
+  keyword = read_word(edit input)
+  match keyword.text {
+    "shades" => {
+      if @tones is not none or not @scales.is_empty() {
+        fail keyword.error(input, "list the shades once, above the colors")
+      }
+
+      @tones = read_list(edit input, read_tone)
+    }
+    "color" => @read_color(edit input)
+    "let" => @definitions.read(edit input)
+    "themes" => {
+      if not @themes.is_empty() { fail keyword.error(input, "the themes are already listed") }
+      @read_themes(edit input)
+    }
+    "role" => {
+      if @themes.is_empty() { fail keyword.error(input, "list the themes above the roles") }
+      @read_role(edit input)
+    }
+    "pair" => @read_pairings(edit input)
+    else => fail keyword.error(input, "expected shades, color, let, themes, role or pair")
+  }
+
+  if input.skip_to_token() is not none { fail input.error("expected the end of the statement") }
+}
+
+// color brand = #2457d6
+fn Draft.read_color(edit self, edit input: Scanner) {
+  name = read_name(edit input)
+  if @scales.has(name.text) or name.text == "pin" { fail name.taken(input) }
+  input.expect_token("=")
+  house = read_hex(edit input)
+  shades = scale.grow(house, @tones else scale.usual_tones)
+  @scales[name.text] = Scale { name: name.text, house, shades }
+}
+
+// themes light, dark
+fn Draft.read_themes(edit self, edit input: Scanner) {
+  for name in read_list(edit input, read_name) {
+    if @themes.any(theme => theme.name == name.text) { fail name.taken(input) }
+    @themes.push(ThemeDraft { name: name.text })
+  }
+}
+
+// role page = gray 98, dark: gray 10
+fn Draft.read_role(edit self, edit input: Scanner) {
+  name = read_name(edit input)
+  if @role_positions.has(name.text) { fail name.taken(input) }
+  wishes = @read_for_each_theme(edit input, (edit rest) => @read_wish(edit rest))
+  @role_positions[name.text] = @role_positions.size
+  for at, wish in wishes { @themes[at].roles.push(Role { name: name.text, wish }) }
+}
+
+// One of: brand, brand 40, pin brand, pin brand 40, pin #ffffff
+fn Draft.read_wish(self, edit input: Scanner) -> Wish {
+  is_pinned = input.eat_keyword("pin", word_characters)
+  if input.skip_to_token() == '#' {
+    if not is_pinned { fail input.error("write pin before an exact color") }
+    return :pinned(read_hex(edit input))
+  }
+
+  name = read_name(edit input)
+  named = @scales.get(name.text) else fail name.unknown(input, "color")
+  has_tone = input.skip_to_token() is some(next) and next != ','
+  tone = if has_tone { read_tone(edit input) } else { scale.tone_of(named.house) }
+  if is_pinned { :pinned(scale.shade(named.house, tone)) } else { :near(named, tone) }
+}
+
+// pair text, link on page, card = 4.5, high-contrast: 7
+fn Draft.read_pairings(edit self, edit input: Scanner) {
+  foregrounds = read_list(edit input, read_name)
+  if not input.eat_keyword("on", word_characters) { fail input.error("expected on") }
+  backgrounds = read_list(edit input, read_name)
+
+  var pairs = List<(Size, Size)>()
+  for above in foregrounds {
+    foreground = @role_positions.get(above.text) else fail above.unknown(input, "role")
+    for below in backgrounds {
+      background = @role_positions.get(below.text) else fail below.unknown(input, "role")
+      if foreground == background { fail below.error(input, "{below.text} can't sit on itself") }
+      pairs.push((foreground, background))
+    }
+  }
+
+  for at, needed in @read_for_each_theme(edit input, read_contrast) {
+    for (foreground, background) in pairs {
+      @themes[at].pairings.push(Pairing { foreground, background, needed })
+    }
+  }
+}
+
+// Reads `= usual, theme: exception, …`, and returns the value for each theme in order.
+fn Draft.read_for_each_theme<T: Copy + Owned>(
+  self,
+  edit input: Scanner,
+  read_value: fn(edit Scanner) -> T fails scan.ParseError,
+) -> List<T> {
+  input.expect_token("=")
+  var usual: T? = none, exceptions = Map<Text, T>()
+  loop {
+    var ahead = copy input
+    label = read_word(edit ahead)
+    if ahead.eat_token(":") {
+      if not @themes.any(theme => theme.name == label.text) { fail label.unknown(input, "theme") }
+      if exceptions.has(label.text) { fail label.error(input, "{label.text} already has a value") }
+      input = ahead
+      exceptions[label.text] = read_value(edit input)
+    } else {
+      if usual is not none {
+        fail label.error(input, "expected a theme's name and a colon")
+      }
+
+      usual = read_value(edit input)
+    }
+
+    if not input.eat_token(",") { break }
+  }
+
+  @themes.map(theme => {
+    exceptions.get(theme.name) else usual else fail input.error("{theme.name} has no value")
+  })
+}
+
+fn Draft.finish(take self) -> Design {
+  if @role_positions.is_empty() { fail Mistake { message: "there are no roles" } }
+  supplied = (take @definitions).finish()
+    else fail Mistake { message: "there's no formula: add `let contrast = …`" }
+  briefs = @themes.map(theme => {
+    Brief { name: theme.name, formula: supplied, roles: theme.roles, pairings: theme.pairings }
+  })
+
+  Design { scales: @scales.values(), briefs }
+}
+
+// A name, a number or a color, with its offset for error messages.
+type Word { text: Text, start: Size }
+
+// This is wider than any word may be, so that a misspelled one is reported whole.
+const word_characters = ascii_set_where(c => c.is_letter() or c.is_digit() or "#._-".has(c))
+
+fn read_word(edit input: Scanner) -> Word {
+  _ = input.skip_to_token()
+  start = input.offset()
+  Word { text: input.eat_word(word_characters), start }
+}
+
+fn Word.error(self, input: Scanner, message: Str) -> scan.ParseError {
+  input.error_at(@start, message)
+}
+
+fn Word.taken(self, input: Scanner) -> scan.ParseError {
+  @error(input, "the name {@text} is taken")
+}
+
+fn Word.unknown(self, input: Scanner, kind: Str) -> scan.ParseError {
+  @error(input, "no {kind} named {@text} is declared above")
+}
+
+// Names go into style sheets, XML and file names as they are. With no capitals or underscores, two
+// of them stay distinct on Android, and on a disk that ignores case.
+fn read_name(edit input: Scanner) -> Word {
+  word = read_word(edit input)
+  is_name = word.text.get(0) is some('a'..='z')
+    and word.text.bytes.all(c => c is 'a'..='z' | '0'..='9' | '-')
+  if not is_name {
+    fail word.error(input, "expected a lower-case name such as button-label")
+  }
+
+  word
+}
+
+fn read_hex(edit input: Scanner) -> Rgb {
+  word = read_word(edit input)
+  rgb.parse(word.text) else fail word.error(input, "expected a color such as #2457d6")
+}
+
+fn read_tone(edit input: Scanner) -> Tone {
+  word = read_word(edit input)
+  if word.text.parse_digits(10) is some(number) and Tone.of(number) is some(tone) { return tone }
+  fail word.error(input, "expected a tone from 0 to 100")
+}
+
+fn read_contrast(edit input: Scanner) -> F64 {
+  word = read_word(edit input)
+  formula.parse_number(word.text) else fail word.error(input, "expected a contrast such as 4.5")
+}
+
+// Reads one or more items with commas between them.
+fn read_list<T: Owned>(
+  edit input: Scanner,
+  read_item: fn(edit Scanner) -> T fails scan.ParseError,
+) -> List<T> {
+  var items: List<T> = [read_item(edit input)]
+  while input.eat_token(",") { items.push(read_item(edit input)) }
+  items
+}

@@ -1,0 +1,96 @@
+import tasks
+
+const start = """
+  color blue = #2457d6
+  themes light, dark
+  let contrast = abs(fg.g - bg.g)
+  role page = pin #fff
+  role text = blue
+  """
+
+// Describes the mistake in lines that come after the five of `start`.
+fn complaint(lines: Str) -> Text { complaint_about_file("{start}\n{lines}") }
+
+fn complaint_about_file(text: Str) -> Text {
+  _ = parse(text) catch e {
+    position = e.position else return e.message
+    return "{position.line}:{position.column}: {e.message}"
+  }
+
+  "accepted"
+}
+
+test "a role has a usual wish, and exceptions for themes" {
+  read = parse("{start}\nrole link = dark: pin blue, blue 30\nrole mark = pin blue 0")
+  [blue] = read.scales else panic("expected one scale")
+  [light, dark] = read.briefs else panic("expected two themes")
+  expect (light.name, dark.name) == ("light", "dark")
+  expect light.roles.map(role => role.wish)
+    == [:pinned(rgb.white), :near(blue, 41), :near(blue, 30), :pinned(rgb.black)]
+  expect dark.roles[2] == Role { name: "link", wish: :pinned(blue.house) }
+}
+
+test "a pair statement pairs each foreground with each background" {
+  read = parse(
+    "{start}\nrole on = blue\nrole on-top = blue\npair text, on on page, on-top = 3, dark: 4.5"
+  )
+  expect read.briefs[1].pairings.map(pairing => (pairing.foreground, pairing.background))
+    == [(1, 0), (1, 3), (2, 0), (2, 3)]
+  expect read.briefs[0].pairings.all(pairing => pairing.needed == 3.0)
+  expect read.briefs[1].pairings.all(pairing => pairing.needed == 4.5)
+}
+
+test "a design can list its own shades" {
+  expect parse("shades 90, 10\n{start}").scales[0].shades.map(shade => shade.tone) == [10, 41, 90]
+}
+
+test "comments, continued lines, CR LF and a byte-order mark change nothing" {
+  spread =
+    "\u{feff}// Ours\n{start} // ink\nrole link = blue 30, // usually\n\n// but\n\tdark: blue 70\n"
+  expect parse(spread.replace("\n", "\r\n")) == parse("{start}\nrole link = blue 30, dark: blue 70")
+}
+
+test "a mistake is reported with its line and column" {
+  expect complaint("colour red = #f00") == "6:1: expected shades, color, let, themes, role or pair"
+  expect complaint("shades 10") == "6:1: list the shades once, above the colors"
+  expect complaint("color blue = #00f") == "6:7: the name blue is taken"
+  expect complaint("color red = #ff000080") == "6:13: expected a color such as #2457d6"
+  expect complaint("themes sepia") == "6:1: the themes are already listed"
+  expect complaint("role text = blue") == "6:6: the name text is taken"
+  expect complaint("role a_b = blue") == "6:6: expected a lower-case name such as button-label"
+  expect complaint("role a = red") == "6:10: no color named red is declared above"
+  expect complaint("role a = #f00") == "6:10: write pin before an exact color"
+  expect complaint("role a = blue 101") == "6:15: expected a tone from 0 to 100"
+  expect complaint("role a = blue 5 dark: blue") == "6:17: expected the end of the statement"
+  expect complaint("role a = blue, blue") == "6:16: expected a theme's name and a colon"
+  expect complaint("role a = dark: blue") == "6:20: light has no value"
+  expect complaint("role a = dark: blue, dark: blue") == "6:22: dark already has a value"
+  expect complaint("role a = blue,\n\n  drak: blue") == "8:3: no theme named drak is declared above"
+  expect complaint("pair text page = 3") == "6:11: expected on"
+  expect complaint("pair text on card = 3") == "6:14: no role named card is declared above"
+  expect complaint("pair text on text = 3") == "6:14: text can't sit on itself"
+  expect complaint("pair text on page = {each("nan", "-3", "1e999", "")}")
+    == "6:21: expected a contrast such as 4.5"
+  expect complaint("let x =\n  1 + y") == "7:7: y isn't defined above"
+}
+
+test "a design needs themes, roles and a formula" {
+  expect complaint_about_file("") == "there are no roles"
+  expect complaint_about_file("role a = pin #000") == "1:1: list the themes above the roles"
+  expect complaint_about_file("themes a, a") == "1:11: the name a is taken"
+  expect complaint_about_file("themes a\nrole a = pin #000")
+    == "there's no formula: add `let contrast = …`"
+}
+
+test "a damaged file is read or refused, with no panic or hang" (position: u16, new_byte: u8?) {
+  var bytes = concat([
+    "shades 5, 95\n{start}\nlet f(x, y) = if x < 1 then -x^2 else min(x, y)\n",
+    "role link = blue 3,\n  dark: pin blue // note\npair text, link on page = 4.5, dark: 7\n",
+  ])
+  at = Int(position) % bytes.size
+  if new_byte is some(byte) { bytes[at] = byte } else { bytes.truncate(at) }
+  _ = tasks.isolated(
+    limits: tasks.Limits { cpu: :total(1s), memory: 1 << 28 },
+    () => complaint_about_file(bytes.utf8_lossy()),
+  )
+}
