@@ -1,0 +1,54 @@
+// Small random puzzles, and a model that solves one by trying everything.
+import random
+import ./puzzle { Costs, Rule }
+
+// Here a rule is a plain list of the pairs of options that it forbids.
+pub data PlainRule { first: Size, second: Size, forbidden: List<(Int, Int)> }
+pub data Sample { costs: List<Costs>, plain_rules: List<PlainRule> }
+
+pub fn random_sample(seed: u64) -> Sample {
+  var rng = random.new(seed)
+  costs: List<Costs> = List.filled_by(2 + rng.below(5), _ => {
+    List.filled_by(1 + rng.below(4), _ => rng.below(20)).sorted()
+  })
+  tightness = 1 + rng.below(4)
+  plain_rules = List.filled_by(rng.below(12), _ => {
+    first = rng.below(costs.size)
+    second = (first + 1 + rng.below(costs.size - 1)) % costs.size
+    forbidden = List.filled_by(16, at => (at / 4, at % 4)).filter(_ => rng.below(10) < tightness)
+    PlainRule { first, second, forbidden }
+  })
+
+  Sample { costs, plain_rules }
+}
+
+// Every role has to differ from every other, which takes much backtracking to rule out.
+pub fn all_different(role_count: Size, option_count: Size) -> Sample {
+  var plain_rules = List<PlainRule>()
+  for first in 0..role_count {
+    for second in 0..first {
+      forbidden = List.filled_by(option_count, option => (option, option))
+      plain_rules.push(PlainRule { first, second, forbidden })
+    }
+  }
+
+  row: Costs = List.filled_by(option_count, option => option)
+  Sample { costs: List.filled(role_count, row), plain_rules }
+}
+
+pub fn Sample.rules(self) -> List<Rule> {
+  @plain_rules.map(rule => {
+    Rule.new(@costs, rule.first, rule.second, (i, j) => not rule.forbidden.has((i, j)))
+  })
+}
+
+pub fn Sample.every_answer(self) -> List<List<Int>> {
+  var choices: List<List<Int>> = [[]]
+  for row in @costs {
+    choices = choices.flat_map(start => List.filled_by(row.size, option => start + [option]))
+  }
+
+  choices.filter(picks => {
+    @plain_rules.all(rule => not rule.forbidden.has((picks[rule.first], picks[rule.second])))
+  })
+}
