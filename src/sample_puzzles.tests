@@ -8,11 +8,11 @@ pub data Sample { costs: List<Costs>, plain_rules: List<PlainRule> }
 
 pub fn random_sample(seed: u64) -> Sample {
   var rng = random.new(seed)
-  costs: List<Costs> = List.filled_by(2 + rng.below(5), _ => {
-    List.filled_by(1 + rng.below(4), _ => rng.below(20)).sorted()
+  costs: List<Costs> = List.filled_by(2 + rng.below(8), _ => {
+    List.filled_by(min(1 + rng.below(10), 4), _ => rng.below(20)).sorted()
   })
-  tightness = 1 + rng.below(4)
-  plain_rules = List.filled_by(rng.below(12), _ => {
+  tightness = 2 + rng.below(3)
+  plain_rules = List.filled_by(rng.below(3 * costs.size), _ => {
     first = rng.below(costs.size)
     second = (first + 1 + rng.below(costs.size - 1)) % costs.size
     forbidden = List.filled_by(16, at => (at / 4, at % 4)).filter(_ => rng.below(10) < tightness)
@@ -44,11 +44,16 @@ pub fn Sample.rules(self) -> List<Rule> {
 
 pub fn Sample.every_answer(self) -> List<List<Int>> {
   var choices: List<List<Int>> = [[]]
-  for row in @costs {
-    choices = choices.flat_map(start => List.filled_by(row.size, option => start + [option]))
+  for role, row in @costs {
+    due = @plain_rules.filter(rule => max(rule.first, rule.second) == role)
+    choices = choices
+      .flat_map(start => List.filled_by(row.size, option => start + [option]))
+      .filter(picks => due.all(rule => not rule.forbidden.has((picks[rule.first], picks[rule.second]))))
   }
 
-  choices.filter(picks => {
-    @plain_rules.all(rule => not rule.forbidden.has((picks[rule.first], picks[rule.second])))
-  })
+  choices
+}
+
+pub fn Sample.cost_of(self, picks: [Int]) -> Int {
+  List.filled_by(picks.size, role => @costs[role][picks[role]]).sum()
 }

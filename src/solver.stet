@@ -1,9 +1,9 @@
-// Picks one option for each role so that every rule is met.
+// Picks one option for each role so that every rule is met, at the lowest cost.
 //
-// This is backtracking. After each choice it strikes out the options that no longer fit a neighbor,
-// and splits the roles into groups that can't affect each other. It chooses for the role with the
-// most neighbors first, so a real design falls apart into small groups once its few backgrounds are
-// settled.
+// This is branch and bound. After each choice it strikes out the options that no longer fit a
+// neighbor, and splits the roles into groups that can't affect each other. It chooses for the role
+// with the most neighbors first, so a real design falls apart into small groups once its few
+// backgrounds are settled.
 //
 // In general the puzzle is as hard as coloring a graph, so `effort` limits how many times the
 // search may go back on a choice.
@@ -16,22 +16,36 @@ pub type Outcome =
 
 // Returns the first answer that the search comes to.
 pub fn any_answer(costs: [Costs], rules: [Rule], effort: Size) -> Outcome {
-  var search = Search.new(costs, rules, effort)
-  roles = List.filled_by(costs.size, role => role)
-  if not search.propagate(roles) { return :impossible }
-  if search.solve(roles) is some(answer) { return :found(answer.options()) }
+  var search = Search.new(costs, rules, :any, effort)
+  if search.run(Int.max_value()) is some(answer) { return :found(answer.options()) }
   if search.was_cut_short { :undecided } else { :impossible }
 }
 
+// If the effort ran out, a cheaper answer may exist, but not one that differs in just one role.
+pub data Improved { options: List<Int>, is_cheapest: Bool }
+
+// Looks for the cheapest answer, given one that meets the rules.
+pub fn improve(costs: [Costs], rules: [Rule], known: [Int], effort: Size) -> Improved {
+  var search = Search.new(costs, rules, :cheapest, effort), known_cost = 0
+  for role, option in known { known_cost += costs[role][option] }
+  var options = if search.run(known_cost) is some(answer) { answer.options() } else { copy known }
+  if search.was_cut_short { search.polish(edit options) }
+  Improved { options, is_cheapest: not search.was_cut_short }
+}
+
 // Options for some of the roles.
-type Answer { picks: List<(Int, Int)> = [] }
+type Answer { picks: List<(Int, Int)> = [], cost: Int = 0 }
 
 fn Answer.options(self) -> List<Int> { @picks.sorted().map(((_, option)) => option) }
 
 // One role's side of a rule: for each of its options, those of the other role that fit.
 type Link { other: Size, fits: [Options] }
 
+type Goal = any | cheapest
+
 type Search {
+  goal: Goal,
+  costs: [Costs],
   links: List<List<Link>>,
   open: List<Options>,               // what's left for each role
   trail: List<(Int, Options)> = [],  // what `open` held before each change, to undo it
@@ -39,37 +53,114 @@ type Search {
   was_cut_short: Bool = false,
 }
 
-fn Search.new(costs: [Costs], rules: [Rule], effort: Size) -> Search {
+fn Search.new(costs: [Costs], rules: [Rule], goal: Goal, effort: Size) -> Search {
   var links = List.filled(costs.size, List<Link>())
   for rule in rules {
     links[rule.first].push(Link { other: rule.second, fits: rule.forward })
     links[rule.second].push(Link { other: rule.first, fits: rule.backward })
   }
 
-  Search { links, open: costs.map(row => Options.all(row.size)), effort_left: effort }
+  Search { goal, costs, links, open: costs.map(row => Options.all(row.size)), effort_left: effort }
 }
 
-fn Search.solve(edit self, roles: [Int]) -> Answer? {
-  var answer = Answer {}
-  for group in @groups(roles) { answer.picks.append((try @solve_group(group)).picks) }
+// This and the next two return an answer that costs less than `limit`.
+fn Search.run(edit self, limit: Int) -> Answer? {
+  roles = List.filled_by(@costs.size, role => role)
+  if @propagate(roles) { @solve(roles, limit) } else { none }
+}
+
+fn Search.solve(edit self, roles: [Int], limit: Int) -> Answer? {
+  groups = @groups(roles)
+  bounds = groups.map(group => @lower_bound(group))
+  var answer = Answer {}, still_to_pay = bounds.sum()
+  for at, group in groups {
+    if answer.cost + still_to_pay >= limit { return none }
+    still_to_pay -= bounds[at]
+    part = try @solve_group(group, limit - answer.cost - still_to_pay)
+    answer.picks.extend(part.picks)
+    answer.cost += part.cost
+  }
+
   answer
 }
 
-fn Search.solve_group(edit self, group: [Int]) -> Answer? {
+fn Search.solve_group(edit self, group: [Int], limit: Int) -> Answer? {
   if not group.any(role => @links[role].any(link => @clashes(role, link))) {
-    return Answer { picks: group.map(role => (role, @favorite(role))) }
+    picks = group.map(role => (role, @favorite(role)))
+    return Answer { picks, cost: group.sum(role => @least_cost(role)) }
   }
 
   role = @busiest(group)
   mark = @trail.size
-  for attempt, option in (copy @open[role]).list() {
-    if attempt > 0 and not @spend_effort() { break }
-    answer = if @choose(role, option) { @solve(group) } else { none }
+  var best: Answer? = none
+  for attempt, (bound, option) in @ranked_options(role, group) {
+    to_beat = best?.cost else limit
+    if bound >= to_beat or (attempt > 0 and not @spend_effort()) { break }
+    if @choose(role, option) and @solve(group, to_beat) is some(answer) { best = answer }
     @undo(mark)
-    if answer is not none { return answer }
+    if @goal == :any and best is not none { break }
   }
 
-  none
+  best
+}
+
+// Returns the role's workable options, each with a lower bound on what the group would then cost.
+// The most promising is first.
+fn Search.ranked_options(edit self, role: Int, group: [Int]) -> List<(Int, Int)> {
+  mark = @trail.size
+  var ranked = List<(Int, Int)>()
+  for option in copy @open[role] {
+    if @choose(role, option) { ranked.push((@lower_bound(group), option)) }
+    @undo(mark)
+  }
+
+  ranked.sorted()
+}
+
+// Each role costs at least as much as its favorite, and where two favorites clash, one has to give
+// way. A role counts in only one clash, since one move could settle several.
+fn Search.lower_bound(self, group: [Int]) -> Int {
+  var bound = 0, is_counted = List.filled(@open.size, false)
+  for role in group {
+    bound += @least_cost(role)
+    for link in @links[role] {
+      if is_counted[role] { break }
+      if is_counted[link.other] or not @clashes(role, link) { continue }
+      bound += @cost_of_clash(role, link)
+      is_counted[role] = true
+      is_counted[link.other] = true
+    }
+  }
+
+  bound
+}
+
+// Returns the least that two roles have to pay, beyond their favorites, to meet one rule.
+fn Search.cost_of_clash(self, role: Int, link: Link) -> Int {
+  var least = Int.max_value()
+  for option in copy @open[role] {
+    partner = link.fits[option].intersection(@open[link.other]).cheapest()
+      else panic("an option that fits nothing is struck out")
+    least = min(least, @costs[role][option] + @costs[link.other][partner])
+  }
+
+  least - @least_cost(role) - @least_cost(link.other)
+}
+
+// Moves one role at a time to a cheaper option that fits its neighbors, until none can move.
+fn Search.polish(self, edit options: List<Int>) {
+  var has_moved = true
+  while replace(edit has_moved, false) {
+    for role, links in @links {
+      for option in 0..options[role] {
+        if links.all(link => link.fits[option].has(options[link.other])) {
+          options[role] = option
+          has_moved = true
+          break
+        }
+      }
+    }
+  }
 }
 
 fn Search.spend_effort(edit self) -> Bool {
@@ -81,6 +172,8 @@ fn Search.spend_effort(edit self) -> Bool {
 fn Search.favorite(self, role: Int) -> Int {
   @open[role].cheapest() else panic("a choice that leaves no option is undone")
 }
+
+fn Search.least_cost(self, role: Int) -> Int { @costs[role][@favorite(role)] }
 
 fn Search.clashes(self, role: Int, link: Link) -> Bool {
   not link.fits[@favorite(role)].has(@favorite(link.other))
