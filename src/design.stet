@@ -11,14 +11,15 @@ pub data Scale { name: Text, house: Rgb, shades: List<Shade> } where not shades.
 // All that's asked of one theme.
 pub data Brief { name: Text, formula: Formula, roles: List<Role>, pairings: List<Pairing> }
   where every pairing in pairings {
-    pairing.foreground < roles.size and pairing.background < roles.size
+    pairing.foreground < roles.size
+      and pairing.background < roles.size
       and pairing.foreground != pairing.background
   }
 
 pub data Role { name: Text, wish: Wish }
 
 pub type Wish =
-  | pinned(Rgb)                    // exactly this color
+  | pinned(Rgb)                     // exactly this color
   | near(scale: Scale, tone: Tone)  // any shade of this scale, and the nearer this tone the better
 
 // One role that sits on another. Both are positions in the brief's roles.

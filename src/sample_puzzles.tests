@@ -6,11 +6,12 @@ import ./puzzle { Costs, Rule }
 pub data PlainRule { first: Size, second: Size, forbidden: List<(Int, Int)> }
 pub data Sample { costs: List<Costs>, plain_rules: List<PlainRule> }
 
-pub fn random_sample(seed: u64) -> Sample {
+pub fn random_sample(seed: u64, max_roles: Int = 9) -> Sample {
   var rng = random.new(seed)
-  costs: List<Costs> = List.filled_by(2 + rng.below(8), _ => {
+  costs: List<Costs> = List.filled_by(2 + rng.below(max_roles - 1), _ => {
     List.filled_by(min(1 + rng.below(10), 4), _ => rng.below(20)).sorted()
   })
+
   tightness = 2 + rng.below(3)
   plain_rules = List.filled_by(rng.below(3 * costs.size), _ => {
     first = rng.below(costs.size)
@@ -48,7 +49,9 @@ pub fn Sample.every_answer(self) -> List<List<Int>> {
     due = @plain_rules.filter(rule => max(rule.first, rule.second) == role)
     choices = choices
       .flat_map(start => List.filled_by(row.size, option => start + [option]))
-      .filter(picks => due.all(rule => not rule.forbidden.has((picks[rule.first], picks[rule.second]))))
+      .filter(
+        picks => due.all(rule => not rule.forbidden.has((picks[rule.first], picks[rule.second])))
+      )
   }
 
   choices

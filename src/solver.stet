@@ -12,13 +12,13 @@ import ./puzzle { Costs, Options, Rule }
 pub type Outcome =
   | found(List<Int>)  // an option for each role
   | impossible
-  | undecided  // the effort ran out
+  | undecided(List<Int>)  // the effort ran out, on these roles
 
 // Returns the first answer that the search comes to.
 pub fn any_answer(costs: [Costs], rules: [Rule], effort: Size) -> Outcome {
   var search = Search.new(costs, rules, :any, effort)
   if search.run(Int.max_value()) is some(answer) { return :found(answer.options()) }
-  if search.was_cut_short { :undecided } else { :impossible }
+  if search.was_cut_short { :undecided(search.retried.keys().sorted()) } else { :impossible }
 }
 
 // If the effort ran out, a cheaper answer may exist, but not one that differs in just one role.
@@ -51,6 +51,7 @@ type Search {
   trail: List<(Int, Options)> = [],  // what `open` held before each change, to undo it
   effort_left: Size,
   was_cut_short: Bool = false,
+  retried: Set<Int> = Set(),  // the roles that effort was spent on
 }
 
 fn Search.new(costs: [Costs], rules: [Rule], goal: Goal, effort: Size) -> Search {
@@ -95,7 +96,7 @@ fn Search.solve_group(edit self, group: [Int], limit: Int) -> Answer? {
   var best: Answer? = none
   for attempt, (bound, option) in @ranked_options(role, group) {
     to_beat = best?.cost else limit
-    if bound >= to_beat or (attempt > 0 and not @spend_effort()) { break }
+    if bound >= to_beat or (attempt > 0 and not @spend_effort(role)) { break }
     if @choose(role, option) and @solve(group, to_beat) is some(answer) { best = answer }
     @undo(mark)
     if @goal == :any and best is not none { break }
@@ -163,7 +164,8 @@ fn Search.polish(self, edit options: List<Int>) {
   }
 }
 
-fn Search.spend_effort(edit self) -> Bool {
+fn Search.spend_effort(edit self, role: Int) -> Bool {
+  @retried.add(role)
   if @effort_left == 0 { @was_cut_short = true } else { @effort_left -= 1 }
   not @was_cut_short
 }

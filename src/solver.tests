@@ -8,13 +8,13 @@ test "an answer is found just when trying everything finds one" (seed: u64) {
   match any_answer(sample.costs, sample.rules(), plenty) {
     :found(options) => expect answers.has(options)
     :impossible => expect answers.is_empty()
-    :undecided => panic("a small puzzle took too much effort")
+    :undecided(_) => panic("a small puzzle took too much effort")
   }
 }
 
 test "a search that runs out of effort doesn't call the puzzle impossible" {
   sample = all_different(5, 4)
-  expect any_answer(sample.costs, sample.rules(), 3) == :undecided
+  expect any_answer(sample.costs, sample.rules(), 3) is :undecided([_, ..])
   expect any_answer(sample.costs, sample.rules(), plenty) == :impossible
 }
 
