@@ -1,0 +1,130 @@
+import colors
+import ./design_file
+import ./sample_designs { design_of, plenty, theme_of }
+import ./scale { Tone }
+
+fn hexes(lines: [Str]) -> List<Text> { theme_of(["themes only"] + lines).colors.map(c => c.hex()) }
+
+fn troubles(lines: [Str]) -> List<Trouble> {
+  :withheld(_, found) = make(design_of(["themes only"] + lines).briefs[0], plenty) else return []
+  found
+}
+
+test "a role that meets its pairings keeps its preferred shade" {
+  expect hexes(["role page = gray 100", "role link = blue", "pair link on page = 4.5"])
+    == ["#ffffff", "#2457d6"]
+}
+
+test "a role moves just far enough, judged by its rounded color" {
+  // #777777 on white is 4.478, which would pass for 4.5 if the contrast were rounded.
+  roles = ["role page = pin #fff", "role text = gray 50"]
+  expect hexes(roles + ["pair text on page = 4.47"]) == ["#ffffff", "#777777"]
+  expect hexes(roles + ["pair text on page = 4.5"]) == ["#ffffff", "#6a6a6a"]
+}
+
+test "a contrast that's exactly what's needed is enough" {
+  expect hexes(["role page = gray 90", "role text = blue", "pair text on page = 21"])
+    == ["#ffffff", "#000000"]
+}
+
+test "a label crosses to the dark side of a pinned button that's too light for it" {
+  expect hexes(["role button = pin #fc0", "role label = gray 100", "pair label on button = 7"])
+    == ["#ffcc00", "#3b3b3b"]
+}
+
+test "two pinned colors with too little contrast are withheld, not changed" {
+  found = troubles(["role page = pin #fff", "role text = pin #777", "pair text on page = 4.5"])
+  expect found is [:out_of_reach(Pairing { foreground: 1, background: 0, .. }, some(best))]
+    and best.is_near(4.478, 0.001)
+}
+
+test "a conflict holds only the pairings that cause it" {
+  found = troubles([
+    "role page = pin #fff",
+    "role banner = pin #000",
+    "role text = gray",
+    "role link = blue",
+    "pair text on page = 7",
+    "pair link on page, banner = 7",
+  ])
+  expect found is [
+    :conflict([
+      Pairing { foreground: 3, background: 0, .. },
+      Pairing { foreground: 3, background: 1, .. },
+    ]),
+  ]
+}
+
+test "the formula is told which color is on top" {
+  brief = design_file.parse("""
+    let contrast = fg.g - bg.g
+    color gray = #777
+    themes only
+    role page = pin #777
+    role text = gray 0
+    pair text on page = 130
+    """).briefs[0]
+  expect make(brief, plenty) is :made(made) and made.colors[1].hex() == "#f9f9f9"
+}
+
+test "a formula that gives no number meets no pairing" {
+  brief = design_file.parse("""
+    let contrast = fg.g / bg.g
+    themes only
+    role page = pin #000
+    role text = pin #fff
+    pair text on page = 0
+    """).briefs[0]
+  expect make(brief, plenty) is :withheld(_, [:out_of_reach(_, none)])
+}
+
+// The model: WCAG 2 written out by hand, and a search of every choice of shades for three roles.
+fn wcag(a: Rgb, b: Rgb) -> F64 {
+  [x, y] = [a, b].map(color => {
+    [red, green, blue] = [color.red, color.green, color.blue].map(channel => {
+      colors.srgb_to_linear(F64(channel) / 255.0)
+    }) else panic("three channels")
+
+    0.2126 * red + 0.7152 * green + 0.0722 * blue + 0.05
+  }) else panic("two colors")
+
+  max(x, y) / min(x, y)
+}
+
+type Need = Int where 1 <= it <= 8
+
+test "a theme is the closest that meets its pairings, and is withheld only if none does" (
+  page: Rgb,
+  house: Rgb,
+  tones: [Tone; 2],
+  needs: [Need; 3],
+) {
+  given = design_of([
+    "color ours = {house.hex()}",
+    "themes only",
+    "role page = pin {page.hex()}",
+    "role button = ours {tones[0]}",
+    "role label = gray {tones[1]}",
+    "pair button on page = {needs[0]}",
+    "pair label on button = {needs[1]}",
+    "pair label on page = {needs[2]}",
+  ])
+
+  var workable = List<(Int, List<Rgb>)>()
+  for button in given.scales[2].shades {
+    for label in given.scales[0].shades {
+      if wcag(button.color, page) >= F64(needs[0])
+          and wcag(label.color, button.color) >= F64(needs[1])
+          and wcag(label.color, page) >= F64(needs[2]) {
+        distance = (button.tone - tones[0]).pow(2) + (label.tone - tones[1]).pow(2)
+        workable.push((distance, [page, button.color, label.color]))
+      }
+    }
+  }
+
+  match make(given.briefs[0], plenty) {
+    :made(made) => expect workable.map(choice => choice.0).min() is some(least)
+      and workable.has((least, made.colors))
+    :withheld(_, found) => expect workable.is_empty() and not found.is_empty()
+  }
+}
