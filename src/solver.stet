@@ -18,7 +18,7 @@ pub type Outcome =
 pub fn any_answer(costs: [Costs], rules: [Rule], effort: Size) -> Outcome {
   var search = Search.new(costs, rules, :any, effort)
   if search.run(Int.max_value()) is some(answer) { return :found(answer.options()) }
-  if search.was_cut_short { :undecided(search.retried.keys().sorted()) } else { :impossible }
+  if search.was_cut_short() { :undecided(search.unfinished.keys().sorted()) } else { :impossible }
 }
 
 // If the effort ran out, a cheaper answer may exist, but not one that differs in just one role.
@@ -29,8 +29,8 @@ pub fn improve(costs: [Costs], rules: [Rule], known: [Int], effort: Size) -> Imp
   var search = Search.new(costs, rules, :cheapest, effort), known_cost = 0
   for role, option in known { known_cost += costs[role][option] }
   var options = if search.run(known_cost) is some(answer) { answer.options() } else { copy known }
-  if search.was_cut_short { search.polish(edit options) }
-  Improved { options, is_cheapest: not search.was_cut_short }
+  if search.was_cut_short() { search.polish(edit options) }
+  Improved { options, is_cheapest: not search.was_cut_short() }
 }
 
 // Options for some of the roles.
@@ -50,8 +50,7 @@ type Search {
   open: List<Options>,               // what's left for each role
   trail: List<(Int, Options)> = [],  // what `open` held before each change, to undo it
   effort_left: Size,
-  was_cut_short: Bool = false,
-  retried: Set<Int> = Set(),  // the roles that effort was spent on
+  unfinished: Set<Int> = Set(),  // the roles of the groups that the effort didn't last for
 }
 
 fn Search.new(costs: [Costs], rules: [Rule], goal: Goal, effort: Size) -> Search {
@@ -96,7 +95,7 @@ fn Search.solve_group(edit self, group: [Int], limit: Int) -> Answer? {
   var best: Answer? = none
   for attempt, (bound, option) in @ranked_options(role, group) {
     to_beat = best?.cost else limit
-    if bound >= to_beat or (attempt > 0 and not @spend_effort(role)) { break }
+    if bound >= to_beat or (attempt > 0 and not @spend_effort(group)) { break }
     if @choose(role, option) and @solve(group, to_beat) is some(answer) { best = answer }
     @undo(mark)
     if @goal == :any and best is not none { break }
@@ -164,11 +163,18 @@ fn Search.polish(self, edit options: List<Int>) {
   }
 }
 
-fn Search.spend_effort(edit self, role: Int) -> Bool {
-  @retried.add(role)
-  if @effort_left == 0 { @was_cut_short = true } else { @effort_left -= 1 }
-  not @was_cut_short
+// Returns false if there's none left.
+fn Search.spend_effort(edit self, group: [Int]) -> Bool {
+  if @effort_left == 0 {
+    @unfinished.extend(group)
+    return false
+  }
+
+  @effort_left -= 1
+  true
 }
+
+fn Search.was_cut_short(self) -> Bool { not @unfinished.is_empty() }
 
 // Returns the cheapest option that's left.
 fn Search.favorite(self, role: Int) -> Int {

@@ -14,7 +14,7 @@ test "an answer is found just when trying everything finds one" (seed: u64) {
 
 test "a search that runs out of effort doesn't call the puzzle impossible" {
   sample = all_different(5, 4)
-  expect any_answer(sample.costs, sample.rules(), 3) is :undecided([_, ..])
+  expect any_answer(sample.costs, sample.rules(), 3) == :undecided([0, 1, 2, 3, 4])
   expect any_answer(sample.costs, sample.rules(), plenty) == :impossible
 }
 

@@ -1,0 +1,76 @@
+// Puts what became of each theme into words, for the terminal and the swatch page.
+import ./design { Brief, Pairing }
+import ./scale { Shade }
+import ./theme { Theme, Trouble }
+
+// Returns a heading, and a line for each role that had to move.
+pub fn made(made_theme: Theme) -> Text {
+  brief = made_theme.brief
+  roles = brief.roles.size.with_noun("role", "roles")
+  var text = "{brief.name}: {roles}, {brief.pairings.size.with_noun("pairing", "pairings")} met\n"
+  for at, role in brief.roles {
+    if has_moved(made_theme, at) { text.add("  {role.name} is {origin(made_theme, at)}\n") }
+  }
+
+  if not made_theme.is_closest {
+    text.add("  closer shades may exist: a higher --effort searches longer\n")
+  }
+
+  text
+}
+
+pub fn withheld(brief: Brief, troubles: [Trouble]) -> Text {
+  var text = "{brief.name}: withheld\n"
+  for found in troubles { text.add("  {trouble(brief, found)}\n") }
+  text
+}
+
+// Says where a role's color came from.
+pub fn origin(made_theme: Theme, role: Int) -> Text {
+  :near(scale, preferred) = made_theme.brief.roles[role].wish else return "pinned"
+  name = "{scale.name} {chosen_tone(made_theme, role, scale.shades)}"
+  if has_moved(made_theme, role) { "{name}, moved from {preferred}" } else { name }
+}
+
+// A preferred tone needn't be on the scale, so a role has moved only if it passed up a nearer
+// shade.
+fn has_moved(made_theme: Theme, role: Int) -> Bool {
+  :near(scale, preferred) = made_theme.brief.roles[role].wish else return false
+  distance = (chosen_tone(made_theme, role, scale.shades) - preferred).abs()
+  scale.shades.any(shade => (shade.tone - preferred).abs() < distance)
+}
+
+fn chosen_tone(made_theme: Theme, role: Int, shades: [Shade]) -> Int {
+  chosen = shades.first_where(shade => shade.color == made_theme.colors[role])
+    else panic("a role has a shade of its own scale")
+  chosen.tone
+}
+
+pub fn trouble(brief: Brief, found: Trouble) -> Text {
+  match found {
+    :out_of_reach(pairing, some(best)) =>
+      "{need(brief, pairing)}, but the most that it can have is {contrast(best)}"
+    :out_of_reach(pairing, none) => "{need(brief, pairing)}, but the formula gives no number for it"
+    :conflict(pairings) =>
+      "these can't all be met: {pairings.map(pairing => need(brief, pairing)).join("; ")}"
+    :undecided(roles) => {
+      names = roles.map(role => brief.roles[role].name).join(", ")
+      "no shades were found for {names}: a higher --effort searches longer"
+    }
+  }
+}
+
+fn need(brief: Brief, pairing: Pairing) -> Text {
+  "{pairing_name(brief, pairing)} needs {pairing.needed.without_exponent()}"
+}
+
+pub fn pairing_name(brief: Brief, pairing: Pairing) -> Text {
+  "{brief.roles[pairing.foreground].name} on {brief.roles[pairing.background].name}"
+}
+
+// Cuts a contrast to two places. Rounding would show a failing 4.499 as 4.50.
+pub fn contrast(value: F64) -> Text {
+  digits = value.without_exponent()
+  point = digits.find('.') else return digits
+  digits.first_bytes(point + 3)
+}

@@ -1,0 +1,60 @@
+import ./sample_designs { design_of, theme_of }
+
+fn refusal(lines: [Str], effort: Size) -> Text {
+  verdict = theme.make(design_of(["themes only"] + lines).briefs[0], effort)
+  :withheld(brief, troubles) = verdict else return "made"
+  withheld(brief, troubles)
+}
+
+expect [4.499, 21.0, 4.35, 0.0000001].map(value => contrast(value))
+  == ["4.49", "21", "4.35", "0.00"]
+
+test "only a role that passed up a nearer shade is reported as moved" {
+  only = theme_of([
+    "themes only",
+    "role page = pin #fff",
+    "role text = gray 50",
+    "role link = blue 31",
+    "pair text, link on page = 4.5",
+  ])
+  expect made(only) == "only: 3 roles, 2 pairings met\n  text is gray 45, moved from 50\n"
+  expect origin(only, 0) == "pinned" and origin(only, 2) == "blue 30"
+}
+
+test "each separate trouble is named" {
+  lines = [
+    "role page = pin #fff",
+    "role banner = pin #000",
+    "role badge = pin #777",
+    "role link = blue",
+    "role text = gray",
+    "pair text on badge, page = 7",
+    "pair link on page, banner = 7",
+  ]
+  expect refusal(lines, 1000) == """
+    only: withheld
+      text on badge needs 7, but the most that it can have is 4.68
+      these can't all be met: link on page needs 7; link on banner needs 7
+
+    """
+}
+
+test "a search that ran out of effort says so, and where" {
+  lines = [
+    "role a = gray",
+    "role b = gray",
+    "role c = gray",
+    "role d = gray",
+    "role e = gray",
+    "role f = gray",
+    "role aside = blue",
+    "pair a on b, c, d, e, f = 2",
+    "pair b on c, d, e, f = 2",
+    "pair c on d, e, f = 2",
+    "pair d on e, f = 2",
+    "pair e on f = 2",
+  ]
+  expect refusal(lines, 0)
+    == "only: withheld\n  no shades were found for a, b, c, d, e, f: a higher --effort searches longer\n"
+  expect refusal(lines, 1_000_000).contains("these can't all be met")
+}
