@@ -1,8 +1,10 @@
-// The command: reads a design file, makes its themes and reports on them.
+// The command: reads a design file, makes its themes, writes their files and reports on them.
 import cli
 import io
 import system
 import ./design_file
+import ./exports { File }
+import ./output_folder
 import ./report
 import ./theme { Verdict }
 
@@ -13,10 +15,13 @@ const exit_not_written: u8 = 3
 // Makes color themes in which every pairing of roles has the contrast that it needs.
 data Options {
   design: cli.File,       // the colors, formula, themes, roles and pairings
+  folder: cli.File,       // where to put the folder color-themes, which each run replaces
   effort: Size = 20_000,  // how many times a search may go back on a choice
 }
 
-Options is cli.Cli { design as "DESIGN", effort as "--effort N" }
+Options is cli.Cli {
+  design as "DESIGN", folder as "FOLDER", effort as "--effort N"
+}
 
 fn main() -> u8 {
   options = cli.read<Options>("rolecolors") catch e { return cli.report(e) }
@@ -27,11 +32,24 @@ fn main() -> u8 {
   }
 
   verdicts = given.briefs.map(brief => theme.make(brief, options.effort))
+  output_folder.replace_in(options.folder.path(), files_for(verdicts)) catch e {
+    return complain(exit_not_written, match e {
+      output_folder.ForeignFile(foreign) =>
+        "nothing was written, since it would destroy {foreign.path}: move that file first"
+      io.Error(reason) => "couldn't finish writing: {reason}"
+    })
+  }
+
   print_report(verdicts) catch e {
     return complain(exit_not_written, "the report was lost: {e}")
   }
 
   if verdicts.all(verdict => verdict is :made(_)) { 0 } else { exit_withheld }
+}
+
+fn files_for(verdicts: [Verdict]) -> List<File> {
+  themes = verdicts.filter_map(verdict => if verdict is :made(made) { made } else { none })
+  exports.style_sheets(themes)
 }
 
 fn print_report(verdicts: [Verdict]) {

@@ -1,5 +1,7 @@
 // These tests run the real main on a simulated machine.
-import server/scenarios { CommandResult, run_command, write_file }
+import server/scenarios {
+  CommandResult, check_all_or_nothing, check_concurrent, read_file, run_command, write_file,
+}
 import ./sample_designs { preamble }
 
 const roles = """
@@ -19,7 +21,7 @@ fn with_tool(scene: fn()) {
 
 test "each theme is reported, with the roles that moved" with scenarios {
   with_tool(() => {
-    expect run_command("good") == CommandResult {
+    expect run_command("good out") == CommandResult {
       stdout: """
         light: 2 roles, 1 pairing met
         dark: 2 roles, 1 pairing met
@@ -32,7 +34,7 @@ test "each theme is reported, with the roles that moved" with scenarios {
 
 test "a withheld theme names its roles, and the exit code is 1" with scenarios {
   with_tool(() => {
-    expect run_command("strict") == CommandResult {
+    expect run_command("strict out") == CommandResult {
       exit_code: 1,
       stdout: "light: 2 roles, 1 pairing met\n  link is blue 15, moved from 41\n",
       stderr: "dark: withheld\n  link on page needs 15, but the most that it can have is 12.63\n",
@@ -43,13 +45,73 @@ test "a withheld theme names its roles, and the exit code is 1" with scenarios {
 test "a design that can't be read ends with 2" with scenarios {
   with_tool(() => {
     write_file("typo", "themes light\nrole page = grey")
-    expect run_command("typo") == CommandResult {
+    expect run_command("typo out") == CommandResult {
       exit_code: 2,
       stderr: "rolecolors: line 2, column 13: no color named grey is declared above\n",
     }
 
-    expect run_command("absent")
+    expect run_command("absent out")
       == CommandResult { exit_code: 2, stderr: "rolecolors: \"absent\": no such file or folder\n" }
-    expect run_command("good --effort -1").exit_code == 2
+    expect run_command("good out --effort -1").exit_code == 2
+  })
+}
+
+test "a theme that's now withheld leaves nothing of an earlier run behind" with scenarios {
+  with_tool(() => {
+    expect run_command("good out").exit_code == 0
+    expect read_file("out/color-themes/css/dark.css") is not none
+
+    expect run_command("strict out").exit_code == 1
+    expect read_file("out/color-themes/css/dark.css") is none
+    expect read_file("out/color-themes/themes.css") is some(sheet)
+      and sheet.contains("light")
+      and not sheet.contains("dark")
+  })
+}
+
+test "a mistake in the design leaves the earlier files alone" with scenarios {
+  with_tool(() => {
+    _ = run_command("good out")
+    write_file("typo", "rol")
+    expect run_command("typo out").exit_code == 2
+    expect read_file("out/color-themes/css/dark.css") is not none
+  })
+}
+
+test "someone else's file is never destroyed" with scenarios {
+  path = each("out/color-themes/notes.txt", "out/color-themes/css/extra.css")
+  has_run_before = each(false, true)
+  with_tool(() => {
+    if has_run_before { _ = run_command("good out") }
+    write_file(path, "mine")
+    expect run_command("good out") == CommandResult {
+      exit_code: 3,
+      stderr: "rolecolors: nothing was written, since it would destroy {path}: move that file first\n",
+    }
+
+    expect read_file(path) == "mine"
+  })
+}
+
+test "files beside the folder, and the Finder's in it, don't stop a run" with scenarios {
+  with_tool(() => {
+    _ = run_command("good out")
+    write_file("out/logo.svg", "mine")
+    write_file("out/color-themes/css/.DS_Store", "")
+    expect run_command("good out").exit_code == 0
+    expect read_file("out/logo.svg") == "mine"
+  })
+}
+
+test "two runs at once act as if one ran after the other" with scenarios {
+  set_time_limit(120s)
+  with_tool(() => check_concurrent("good out", "strict out"))
+}
+
+test "whatever fails, the files are all old or all new" with scenarios {
+  set_time_limit(120s)
+  with_tool(() => {
+    _ = run_command("strict out")
+    check_all_or_nothing("good out", ignored_files: ["out/.color-themes.tmp"])
   })
 }

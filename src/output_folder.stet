@@ -1,0 +1,65 @@
+// Replaces the folder of generated files as a whole. So its files always come from one run, and
+// nothing lingers of a theme or a role that's gone.
+import io
+import ./exports { File }
+
+pub const name = "color-themes"
+
+// Lists the files that a run wrote, so that the next can tell them from other people's.
+const manifest = ".generated"
+
+// The new folder is built in here, and the old one is moved in here to be removed.
+const scratch = ".color-themes.tmp"
+
+// A file that replacing the folder would have destroyed.
+pub data ForeignFile { path: Text }
+
+pub fn replace_in(parent_path: Path, files: [File]) {
+  parent = io.Folder.open_or_create(parent_path)
+  _lock = parent.lock()
+  if parent.exists(name) { refuse_foreign_files(parent.subfolder(name)) }
+
+  parent.remove_tree(scratch)  // An earlier run may have been cut short.
+  install(parent, files) catch e {
+    parent.remove_tree(scratch) catch _ {}  // The first failure is the one to report.
+    fail e
+  }
+
+  parent.remove_tree(scratch)
+}
+
+fn refuse_foreign_files(folder: io.Folder) {
+  listed = folder.read_text(manifest) catch io.Error { reason: :missing, .. } { "" }
+  ours = Set.of(listed.lines())
+  for entry in folder.walk("", _ => true) {
+    // The Finder leaves a .DS_Store in each folder that someone looks at.
+    is_disposable = ours.has(entry.name) or entry.name.split('/').last() == ".DS_Store"
+    if entry.stat.kind != :folder and not is_disposable {
+      fail ForeignFile { path: folder.name_of(entry.name) }
+    }
+  }
+}
+
+fn install(parent: io.Folder, files: [File]) {
+  staged = "{scratch}/new"
+  listing = File {
+    path: manifest,
+    contents: files.map(file => "{file.path}\n").join("") + "{manifest}\n",
+  }
+
+  for file in files + [listing] {
+    path = "{staged}/{file.path}"
+    parent.make_folders(path.cut_last('/').0, durable: false)
+    parent.save(path, file.contents, durable: false)
+  }
+
+  parent.sync_tree(scratch)
+  if parent.exists(name) {
+    if parent.swap(staged, name) { return }
+
+    // This disk can't swap, so for a moment there's no folder. There's still never a mixed one.
+    parent.rename(name, "{scratch}/old")
+  }
+
+  parent.rename(staged, name)
+}
