@@ -50,6 +50,8 @@ fn main() -> u8 {
 fn files_for(verdicts: [Verdict]) -> List<File> {
   themes = verdicts.filter_map(verdict => if verdict is :made(made) { made } else { none })
   exports.style_sheets(themes)
+    + themes.map(exports.android_resources)
+    + exports.apple_catalog(themes)
 }
 
 fn print_report(verdicts: [Verdict]) {
