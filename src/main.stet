@@ -2,10 +2,12 @@
 import cli
 import io
 import system
+import ./design { Scale }
 import ./design_file
 import ./exports { File }
 import ./output_folder
 import ./report
+import ./swatches
 import ./theme { Verdict }
 
 const exit_withheld: u8 = 1
@@ -32,7 +34,7 @@ fn main() -> u8 {
   }
 
   verdicts = given.briefs.map(brief => theme.make(brief, options.effort))
-  output_folder.replace_in(options.folder.path(), files_for(verdicts)) catch e {
+  output_folder.replace_in(options.folder.path(), files_for(given.scales, verdicts)) catch e {
     return complain(exit_not_written, match e {
       output_folder.ForeignFile(foreign) =>
         "nothing was written, since it would destroy {foreign.path}: move that file first"
@@ -47,11 +49,12 @@ fn main() -> u8 {
   if verdicts.all(verdict => verdict is :made(_)) { 0 } else { exit_withheld }
 }
 
-fn files_for(verdicts: [Verdict]) -> List<File> {
+fn files_for(scales: [Scale], verdicts: [Verdict]) -> List<File> {
   themes = verdicts.filter_map(verdict => if verdict is :made(made) { made } else { none })
   exports.style_sheets(themes)
     + themes.map(exports.android_resources)
     + exports.apple_catalog(themes)
+    + [swatches.page(scales, verdicts)]
 }
 
 fn print_report(verdicts: [Verdict]) {
