@@ -1,0 +1,137 @@
+#!/usr/bin/env python3
+"""Runs the built program, reads every file back with parsers that aren't its own, and checks that
+the files agree, that pins are kept, and that each pairing has its contrast."""
+import json
+import os
+import random
+import re
+import subprocess
+from pathlib import Path
+from xml.etree import ElementTree
+
+EXAMPLES = Path(__file__).resolve().parent.parent / "examples"
+OUT = Path("out/color-themes")
+
+
+def channels(color):
+    return [value / 255 for value in bytes.fromhex(color[1:])]
+
+
+def wcag(*colors):
+    def luminance(color):
+        r, g, b = (c / 12.92 if c <= 0.04045 else ((c + 0.055) / 1.055) ** 2.4 for c in channels(color))
+        return 0.2126 * r + 0.7152 * g + 0.0722 * b
+
+    darker, lighter = sorted(map(luminance, colors))
+    return (lighter + 0.05) / (darker + 0.05)
+
+
+def apca(text, background):
+    def luminance(color):
+        r, g, b = (c**2.4 for c in channels(color))
+        y = 0.2126729 * r + 0.7151522 * g + 0.0721750 * b
+        return y + max(0.022 - y, 0) ** 1.414
+
+    t, b = luminance(text), luminance(background)
+    raw = abs(b**0.56 - t**0.57 if b > t else b**0.65 - t**0.62) * 1.14
+    return 0 if raw < 0.1 else (raw - 0.027) * 100
+
+
+def css_colors(rule):
+    return dict(re.findall(r"--color-([\w-]+): (#\w{6});", rule))
+
+
+def android_colors(path):
+    root = ElementTree.parse(path).getroot()
+    return {color.get("name")[len("theme_") :].replace("_", "-"): color.text for color in root}
+
+
+def apple_color(folder):
+    parts = json.loads((folder / "Contents.json").read_text())["colors"][0]["color"]["components"]
+    return "#" + bytes(int(parts[name], 16) for name in ("red", "green", "blue")).hex()
+
+
+def swatch_colors(section):
+    tile = r'rgb\((\d+), (\d+), (\d+)\)"></div>\s*<b>([\w-]+)</b><code>(#\w{6})'
+    colors = {}
+    for *shown, role, label in re.findall(tile, section):
+        assert "#" + bytes(map(int, shown)).hex() == label, role
+        colors[role] = label
+    return colors
+
+
+def read_themes():
+    """Returns each theme's colors, after checking that all five kinds of file give the same."""
+    sheets = {path.stem: css_colors(path.read_text()) for path in OUT.glob("css/*.css")}
+    rules = re.findall(r'data-theme="([\w-]+)"\] \{(.*?)\}', (OUT / "themes.css").read_text(), re.S)
+    page = (OUT / "swatches.html").read_text()
+    sections = re.findall(r"<h2>([\w-]+)</h2>\s*<h3>Roles(.*?)</section>", page, re.S)
+
+    assert sheets == {theme: css_colors(rule) for theme, rule in rules}
+    assert sheets == {theme: swatch_colors(section) for theme, section in sections}
+    assert sheets == {path.parent.name: android_colors(path) for path in OUT.glob("android/*/*.xml")}
+    assert sheets == {
+        theme.name: {role.stem: apple_color(role) for role in theme.glob("*.colorset")}
+        for theme in OUT.glob("apple/Themes.xcassets/*")
+        if theme.is_dir()
+    }
+    return sheets
+
+
+def check(design, formula, expected_themes, exit_code=0):
+    run = subprocess.run([os.environ["PROGRAM"], design, "out"], capture_output=True, text=True)
+    assert run.returncode == exit_code, run.stderr
+    themes = read_themes()
+    assert sorted(themes) == expected_themes, sorted(themes)
+
+    text = Path(design).read_text()
+    pairs = re.findall(r"^pair (.*) on (.*) = ([\d.]+)(.*)", text, re.M)
+    assert pairs
+    for theme, colors in themes.items():
+        assert list(colors) == re.findall(r"^role (\S+)", text, re.M)
+        for foregrounds, backgrounds, usual, exceptions in pairs:
+            needed = float(dict(re.findall(r"([\w-]+): ([\d.]+)", exceptions)).get(theme, usual))
+            for fg in foregrounds.split(", "):
+                for bg in backgrounds.split(", "):
+                    assert formula(colors[fg], colors[bg]) >= needed, (theme, fg, bg)
+    return themes, run.stderr
+
+
+def large_design():
+    """Returns some 3,000 roles on six surfaces. In the theme `broken`, three of them conflict."""
+    rng = random.Random(1)
+    lines = re.findall(r"^let .*", (EXAMPLES / "harbor.design").read_text(), re.M)
+    lines += [f"color c{n} = #{rng.randrange(1 << 24):06x}" for n in range(10)]
+    lines.append("themes light, dark, broken")
+    surfaces = [f"surface-{n}" for n in range(6)]
+    for surface in surfaces:
+        lines.append(f"role {surface} = c0 {rng.randint(85, 100)}, dark: c1 {rng.randint(5, 25)}")
+    for n in range(1000):
+        for role, tone in ("text", rng.randint(30, 70)), ("button", rng.randint(35, 70)), ("label", 100):
+            lines.append(f"role {role}-{n} = c{rng.randrange(10)} {tone}")
+        below = ", ".join(rng.sample(surfaces, rng.randint(1, 6)))
+        lines += [
+            f"pair text-{n} on {below} = 4.5",
+            f"pair button-{n} on {below} = 3",
+            f"pair label-{n} on button-{n} = 4.5",
+        ]
+    lines.append("pair text-7, text-8 on text-9 = 1, broken: 7\npair text-7 on text-8 = 1, broken: 7")
+    return "\n".join(lines)
+
+
+# The two formulas above give the published values.
+assert round(wcag("#767676", "#ffffff"), 2) == 4.54
+assert (round(apca("#888888", "#ffffff"), 2), round(apca("#ffffff", "#888888"), 2)) == (63.06, 68.54)
+
+themes, _ = check(EXAMPLES / "harbor.design", wcag, ["dark", "high-contrast", "light"])
+assert all(colors["badge"] == "#ffcc00" for colors in themes.values())
+assert themes["high-contrast"]["page"] == "#ffffff"
+
+Path("large.design").write_text(large_design())
+_, complaint = check("large.design", wcag, ["dark", "light"], exit_code=1)
+assert complaint.startswith("broken: withheld") and "text-7" in complaint, complaint
+assert len(complaint) < 300, complaint
+
+themes, _ = check(EXAMPLES / "apca.design", apca, ["dark", "light"])
+assert all(colors["button"] == "#7a3e9d" for colors in themes.values())
+assert os.listdir("out") == ["color-themes"]
