@@ -111,7 +111,8 @@ test "two runs at once act as if one ran after the other" with scenarios {
 test "whatever fails, the files are all old or all new" with scenarios {
   set_time_limit(120s)
   with_tool(() => {
+    write_file("other", "{preamble}\nthemes light\nrole page = blue 98")
     _ = run_command("strict out")
-    check_all_or_nothing("good out", ignored_files: ["out/.color-themes.tmp"])
+    check_all_or_nothing("other out", ignored_files: ["out/.color-themes.tmp"])
   })
 }
