@@ -10,6 +10,8 @@ const manifest = ".generated"
 
 // The new folder is built in here, and the old one is moved in here to be removed.
 const scratch = ".color-themes.tmp"
+const staged = "{scratch}/new"
+const set_aside = "{scratch}/old"
 
 // A file that replacing the folder would have destroyed.
 pub data ForeignFile { path: Text }
@@ -21,7 +23,7 @@ pub fn replace_in(parent_path: Path, files: [File]) {
 
   parent.remove_tree(scratch)  // An earlier run may have been cut short.
   install(parent, files) catch e {
-    parent.remove_tree(scratch) catch _ {}  // The first failure is the one to report.
+    abandon(parent) catch _ {}  // The first failure is the one to report.
     fail e
   }
 
@@ -41,7 +43,6 @@ fn refuse_foreign_files(folder: io.Folder) {
 }
 
 fn install(parent: io.Folder, files: [File]) {
-  staged = "{scratch}/new"
   listing = File {
     path: manifest,
     contents: files.map(file => "{file.path}\n").join("") + "{manifest}\n",
@@ -58,8 +59,14 @@ fn install(parent: io.Folder, files: [File]) {
     if parent.swap(staged, name) { return }
 
     // This disk can't swap, so for a moment there's no folder. There's still never a mixed one.
-    parent.rename(name, "{scratch}/old")
+    parent.rename(name, set_aside)
   }
 
   parent.rename(staged, name)
+}
+
+// Clears up after a failure. On a disk that can't swap, that may have come between the two renames.
+fn abandon(parent: io.Folder) {
+  if parent.exists(set_aside) and not parent.exists(name) { parent.rename(set_aside, name) }
+  parent.remove_tree(scratch)
 }
