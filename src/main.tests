@@ -1,4 +1,5 @@
 // These tests run the real main on a simulated machine.
+import sim
 import server/scenarios {
   CommandResult, check_all_or_nothing, check_concurrent, read_file, run_command, write_file,
 }
@@ -90,6 +91,30 @@ test "someone else's file is never destroyed" with scenarios {
     }
 
     expect read_file(path) == "mine"
+  })
+}
+
+test "nor is one that's added while a run is under way" with scenarios {
+  set_time_limit(120s)
+  can_swap = each(true, false)
+  last_operation = 400
+  operation = each(1..=last_operation)
+  with_tool(() => {
+    scenarios.main_host().edit_disk(disk => { disk.supports_swaps = can_swap })
+    write_file("small", "{preamble}\nthemes light\nrole page = pin #fff")
+    _ = run_command("small out")
+    (ended, added) = sim.pause_at_file_operation(
+      operation,
+      1m,
+      () => run_command("small out"),
+      _ => write_file("out/color-themes/notes.txt", "mine"),
+    )
+
+    if operation == last_operation { expect added is none }  // So no operation was left out.
+    if added is not none { expect read_file("out/color-themes/notes.txt") == "mine" }
+    if ended.stderr.contains("destroy") {
+      expect ended.stderr.contains(" out/color-themes/notes.txt:")
+    }
   })
 }
 

@@ -19,7 +19,7 @@ pub data ForeignFile { path: Text }
 pub fn replace_in(parent_path: Path, files: [File]) {
   parent = io.Folder.open_or_create(parent_path)
   _lock = parent.lock()
-  if parent.exists(name) { refuse_foreign_files(parent.subfolder(name)) }
+  if parent.exists(name) { refuse_foreign_files(parent, name) }
 
   parent.remove_tree(scratch)  // An earlier run may have been cut short.
   install(parent, files) catch e {
@@ -30,14 +30,16 @@ pub fn replace_in(parent_path: Path, files: [File]) {
   parent.remove_tree(scratch)
 }
 
-fn refuse_foreign_files(folder: io.Folder) {
+// `place` is where the old folder is at the moment.
+fn refuse_foreign_files(parent: io.Folder, place: Str) {
+  folder = parent.subfolder(place)
   listed = folder.read_text(manifest) catch io.Error { reason: :missing, .. } { "" }
   ours = Set.of(listed.lines())
   for entry in folder.walk("", _ => true) {
     // The Finder leaves a .DS_Store in each folder that someone looks at.
     is_disposable = ours.has(entry.name) or entry.name.split('/').last() == ".DS_Store"
     if entry.stat.kind != :folder and not is_disposable {
-      fail ForeignFile { path: folder.name_of(entry.name) }
+      fail ForeignFile { path: parent.name_of("{name}/{entry.name}") }
     }
   }
 }
@@ -55,14 +57,21 @@ fn install(parent: io.Folder, files: [File]) {
   }
 
   parent.sync_tree(scratch)
-  if parent.exists(name) {
-    if parent.swap(staged, name) { return }
+  if not parent.exists(name) { return parent.rename(staged, name) }
 
+  // Someone may have added a file while ours were being written. So look again once the old folder
+  // is out of their reach, and put it back if they have.
+  if parent.swap(staged, name) {
+    refuse_foreign_files(parent, staged) catch e {
+      _ = parent.swap(staged, name)
+      fail e
+    }
+  } else {
     // This disk can't swap, so for a moment there's no folder. There's still never a mixed one.
     parent.rename(name, set_aside)
+    refuse_foreign_files(parent, set_aside)
+    parent.rename(staged, name)
   }
-
-  parent.rename(staged, name)
 }
 
 // Clears up after a failure. On a disk that can't swap, that may have come between the two renames.
