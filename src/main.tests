@@ -43,6 +43,89 @@ test "a withheld theme names its roles, and the exit code is 1" with scenarios {
   })
 }
 
+// Five grays, whose channels are 0, 59, 119, 185 and 255.
+const few_grays = """
+  let contrast = abs(fg.g - bg.g)
+  shades 0, 25, 50, 75, 100
+  color gray = #777
+  """
+
+test "if the effort runs out before any answer, that theme alone is withheld" with scenarios {
+  with_tool(() => {
+    write_file(
+      "tangled",
+      """
+        {few_grays}
+        themes easy, hard
+        role a = gray 75
+        role b = gray 75
+        role c = gray 50
+        role d = gray 25
+        pair a on b, d = 0, hard: 100
+        pair a on c = 0, hard: 50
+        pair b on c = 0, hard: 100
+        pair b on d = 0, hard: 50
+        pair c on d = 0, hard: 100
+        """,
+    )
+    expect run_command("tangled out").exit_code == 0
+    expect read_file("out/color-themes/css/hard.css") is not none
+
+    reason = "no shades were found for a, b, c, d: a higher --effort searches longer"
+    expect run_command("tangled out --effort 0") == CommandResult {
+      exit_code: 1,
+      stdout: "easy: 4 roles, 6 pairings met\n",
+      stderr: "hard: withheld\n  {reason}\n",
+    }
+
+    expect read_file("out/color-themes/css/easy.css") is not none
+    expect read_file("out/color-themes/css/hard.css") is none
+    expect read_file("out/color-themes/swatches.html") is some(page) and page.contains(reason)
+  })
+}
+
+test "if it runs out after an answer, the theme is written with a warning" with scenarios {
+  with_tool(() => {
+    write_file(
+      "tangled",
+      """
+        {few_grays}
+        themes only
+        role a = gray 100
+        role b = gray 75
+        role c = gray 100
+        role d = gray 100
+        pair a on b, c = 50
+        pair a on d = 100
+        pair b, d on c = 100
+        """,
+    )
+    expect run_command("tangled out --effort 0") == CommandResult {
+      stdout: """
+        only: 4 roles, 5 pairings met
+          a is gray 50, moved from 100
+          c is gray 25, moved from 100
+          closer shades may exist: a higher --effort searches longer
+
+        """,
+    }
+
+    expect read_file("out/color-themes/css/only.css") is some(sheet)
+      and sheet.contains(
+        "a: #777777;\n  --color-b: #b9b9b9;\n  --color-c: #3b3b3b;\n  --color-d: #ffffff"
+      )
+    expect run_command("tangled out") == CommandResult {
+      stdout: """
+        only: 4 roles, 5 pairings met
+          a is gray 75, moved from 100
+          b is gray 50, moved from 75
+          d is gray 25, moved from 100
+
+        """,
+    }
+  })
+}
+
 test "a design that can't be read ends with 2" with scenarios {
   with_tool(() => {
     write_file("typo", "themes light\nrole page = grey")
@@ -51,6 +134,9 @@ test "a design that can't be read ends with 2" with scenarios {
       stderr: "rolecolors: line 2, column 13: no color named grey is declared above\n",
     }
 
+    write_file("empty", "")
+    expect run_command("empty out")
+      == CommandResult { exit_code: 2, stderr: "rolecolors: there are no roles\n" }
     expect run_command("absent out")
       == CommandResult { exit_code: 2, stderr: "rolecolors: \"absent\": no such file or folder\n" }
     expect run_command("good out --effort -1").exit_code == 2
