@@ -1,3 +1,6 @@
+import random
+import ./sample_formulas { random_formula }
+
 fn compiled(lines: [Str]) -> Formula {
   var definitions = Definitions.new()
   for line in lines {
@@ -59,6 +62,19 @@ test "functions use their parameters, earlier functions and earlier values" {
   expect formula.contrast(rgb.black, rgb.white) == 1235.5
 }
 
+test "any formula gives exactly what a plain model of it gives" (seed: u64, fg: Rgb, bg: Rgb) {
+  var rng = random.new(seed), numbers = 0
+  for _ in 0..40 {
+    sample = random_formula(edit rng)
+    lines = sample.lines()
+    expected = sample.contrast(fg, bg)
+    expect (lines, compiled(lines.map(line => line[..])).contrast(fg, bg)) == (lines, expected)
+    if expected is not none { numbers += 1 }
+  }
+
+  expect numbers >= 10  // Agreeing that there's no number would show little.
+}
+
 test "an undefined number is never a contrast" {
   expect value_of(each("1 / 0", "0 / 0", "max(sqrt(-1), 5)", "ln(-1) ^ 0")) is none
   expect value_of("if sqrt(-1) < 1 then 0 else 21") is none
@@ -72,6 +88,7 @@ test "a mistake is reported where it is" {
   expect complaint(["contrast = min(1)"]) == "12: min takes 2 arguments"
   expect complaint(["f(x) = x", "contrast = f"]) == "12: f takes 1 argument"
   expect complaint(["contrast = 1.2.3"]) == "12: 1.2.3 isn't a number"
+  expect complaint(["contrast = {"9".repeat(400)}"]).ends_with("9 isn't a number")
   expect complaint(["contrast = if 1 then 2 else 3"]) == "17: expected <, <=, > or >="
   expect complaint(["contrast = if 1 < 2 then 3"]) == "27: expected else"
   expect complaint(["a = 1", "a = 2"]) == "1: the name a is taken"
