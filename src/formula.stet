@@ -2,6 +2,8 @@
 //
 // A definition is compiled to steps for a stack machine as it's read. It can only use those before
 // it, so there's no recursion and every formula ends.
+part formula_meaning
+
 import scan { Scanner }
 import ./rgb { Rgb }
 
@@ -112,41 +114,70 @@ pub fn Definitions.finish(take self) -> Formula? {
 // Returns the contrast of one color on another, or none if the formula gives no finite number for
 // them, as when it divides by zero.
 pub fn Formula.contrast(self, foreground: Rgb, background: Rgb) -> F64? {
+  claim identical(result, @true_contrast(foreground, background))
+
   var stack = List<F64>()
-  for color in [foreground, background] {
-    stack.extend([F64(color.red), F64(color.green), F64(color.blue)])
-  }
+  stack.extend([F64(foreground.red), F64(foreground.green), F64(foreground.blue)])
+  stack.extend([F64(background.red), F64(background.green), F64(background.blue)])
 
   // Each value leaves its result on the stack, where later ones find it.
-  for steps in @definitions.values { run(steps, @definitions.functions, 0, edit stack) }
+  for at, steps in @definitions.values {
+    invariant values_of(@definitions.values[..at], @definitions.functions, foreground, background)
+        is some(known)
+      and identical(known, stack[..])
+
+    run(steps, @definitions.functions, stack.size, stack.size, edit stack)
+  }
+
   contrast = stack[@contrast_at]
   if contrast.is_finite() { contrast } else { none }
 }
 
-// Pushes the result of the steps. Their parameters are on the stack from `frame` on.
-fn run(steps: [Step], functions: [Function], frame: Int, edit stack: List<F64>) {
-  for step in steps {
+// Pushes the result of the steps. The stack begins with the values that they may use, and has
+// their arguments from `frame` on.
+fn run(steps: [Step], functions: [Function], value_count: Int, frame: Int, edit stack: List<F64>) {
+  require 0 <= value_count <= frame <= stack.size
+  claim value_of(steps, functions, (old stack)[..value_count], (old stack)[frame..]) is some(value)
+    and identical(stack[..], old stack + [value])
+
+  spec start = stack
+  floor = stack.size
+  for done, step in steps {
+    invariant results(steps[..done], functions, start[..value_count], start[frame..])
+        is some(pending)
+      and identical(stack[..], start + pending)
+
     match step {
       :number(number) => stack.push(number)
-      :value(at) => stack.push(stack[at])
-      :parameter(at) => stack.push(stack[frame + at])
+      :value(at) => stack.push(stack[..value_count][at])
+      :parameter(at) => stack.push(stack[frame..floor][at])
       :apply(operation) => {
-        first = stack.size - operation.operands
+        first = first_operand(stack, floor, operation.operands)
         stack[first] = operation.apply(stack[first..])
         stack.truncate(first + 1)
       }
       :call(at) => {
-        first = stack.size - functions[at].parameter_count
-        run(functions[at].steps, functions, first, edit stack)
+        first = first_operand(stack, floor, functions[at].parameter_count)
+        run(functions[at].steps, functions[..at], value_count, first, edit stack)
         stack.remove_range(first, stack.size - 1)
       }
     }
   }
+
+  if stack.size != floor + 1 { panic("a definition has one result") }
+}
+
+fn first_operand(stack: [F64], floor: Size, count: Int) -> Int {
+  if count > stack.size - floor { panic("a step comes after its operands") }
+  stack.size - count
 }
 
 // An undefined number makes whatever uses it undefined, even a comparison, so that it can't pass
 // for a good contrast. Only the branch that an `if` doesn't take is ignored.
 fn Operation.apply(self, x: [F64]) -> F64 {
+  proved require x.size == @operands
+  claim identical(result, arithmetic(self, x))
+
   used = if self == :choose { x[..1] } else { x }
   if used.any(number => number.is_nan()) { return F64.nan() }
 

@@ -18,8 +18,15 @@ pub type SampleFormula { definitions: List<Definition> }
 type Usable = (Text, Int)
 
 const channels: List<Text> = ["fg.r", "fg.g", "fg.b", "bg.r", "bg.g", "bg.b"]
+
 const built_in: List<Usable> = [
-  ("min", 2), ("max", 2), ("abs", 1), ("sqrt", 1), ("cbrt", 1), ("ln", 1), ("exp", 1),
+  ("min", 2),
+  ("max", 2),
+  ("abs", 1),
+  ("sqrt", 1),
+  ("cbrt", 1),
+  ("ln", 1),
+  ("exp", 1),
 ]
 
 // `contrast` comes after some values and functions, and may have others below it.
@@ -47,7 +54,8 @@ fn random_term(edit rng: Rng, own: [Usable], depth: Int) -> Term {
     }
   }
 
-  parts = List.filled_by(4, _ => random_term(edit rng, own, max(rng.below(depth), rng.below(depth))))
+  parts =
+    List.filled_by(4, _ => random_term(edit rng, own, max(rng.below(depth), rng.below(depth))))
   match rng.below(10) {
     0 => :minus(parts[0])
     1 => :choice(parts[0], pick(edit rng, ["<", "<=", ">", ">="]), parts[1], parts[2], parts[3])
@@ -65,7 +73,12 @@ fn pick(edit rng: Rng, choices: [Text]) -> Text { choices[rng.below(choices.size
 // Returns a line for each definition, without its `let`.
 pub fn SampleFormula.lines(self) -> List<Text> {
   @definitions.map(definition => {
-    listed = if definition.parameters.is_empty() { "" } else { "({definition.parameters.join(", ")})" }
+    listed = if definition.parameters.is_empty() {
+      ""
+    } else {
+      "({definition.parameters.join(", ")})"
+    }
+
     "{definition.name}{listed} = {written(definition.body, 0)}"
   })
 }
@@ -108,10 +121,12 @@ fn SampleFormula.value(self, term: Term, known: Map<Text, F64>) -> F64? {
     :number(number) => number
     :name(name) => if known.get(name) is some(value) { value } else { try @call(name, [], known) }
     :minus(inner) => -(try @value(inner, known))
-    :infix(left, symbol, right) => calculate(symbol, [try @value(left, known), try @value(right, known)])
+    :infix(left, symbol, right) =>
+      calculate(symbol, [try @value(left, known), try @value(right, known)])
     :choice(left, symbol, right, yes, no) => {
       (a, b) = (try @value(left, known), try @value(right, known))
-      holds = (a < b and symbol.has('<')) or (a > b and symbol.has('>')) or (a == b and symbol.has('='))
+      holds =
+        (a < b and symbol.has('<')) or (a > b and symbol.has('>')) or (a == b and symbol.has('='))
       try @value(if holds { yes } else { no }, known)
     }
     :call(name, arguments) =>

@@ -15,8 +15,7 @@ pub type Theme {
   claim @colors.size == @brief.roles.size
   // Every pairing has its contrast.
   claim every pairing in @brief.pairings {
-    @brief.formula.contrast(@colors[pairing.foreground], @colors[pairing.background]) is some(found)
-      and found >= pairing.needed
+    @brief.formula.reaches(@colors[pairing.foreground], @colors[pairing.background], pairing.needed)
   }
   // A pinned role has its color, and any other has a shade of its own scale.
   claim every at, role in @brief.roles { grants(role.wish, @colors[at]) }
