@@ -9,7 +9,7 @@ pub fn find(costs: [Costs], rules: [Rule], effort: Size) -> List<List<Int>> {
   // A rule that nothing can meet is a conflict by itself, which takes no search to see.
   var conflicts = List<List<Int>>(), rest = List<Int>()
   for at, rule in rules {
-    is_hopeless = rule.forward.all(fitting => fitting.count() == 0)
+    is_hopeless = rule.forward.all(fitting => fitting.is_empty())
     if is_hopeless { conflicts.push([at]) } else { rest.push(at) }
   }
 

@@ -14,29 +14,54 @@ pub type Rule {
   pub readonly backward: List<Options>,  // and the other way around
 }
 
-pub fn Rule.new(costs: [Costs], first: Size, second: Size, fits: fn(Int, Int) -> Bool) -> Rule {
+// Returns a rule that doesn't allow anything yet.
+pub fn Rule.new(costs: [Costs], first: Size, second: Size) -> Rule {
   require first != second
 
-  var forward = List.filled(costs[first].size, Options {})
-  var backward = List.filled(costs[second].size, Options {})
-  for i in 0..forward.size {
-    for j in 0..backward.size {
-      if fits(i, j) {
-        forward[i].add(j)
-        backward[j].add(i)
-      }
+  forward = List.filled(costs[first].size, Options {})
+  backward = List.filled(costs[second].size, Options {})
+  Rule { first, second, forward, backward }
+}
+
+pub spec fn Rule.allows(self, i: Int, j: Int) -> Bool {
+  fit(@forward, i, j) and fit(@backward, j, i)
+}
+
+pub spec fn fit(side: [Options], own: Int, other: Int) -> Bool {
+  0 <= own < side.size and side[own].holds(other)
+}
+
+// Lets option `i` of the first role go with option `j` of the second.
+pub fn Rule.allow(edit self, i: Int, j: Int) {
+  claim @allows(i, j)
+  claim every a: Int {
+    every b: Int {
+      if (old self).allows(a, b) { @allows(a, b) }
     }
   }
 
-  Rule { first, second, forward, backward }
+  @forward[i].add(j)
+  @backward[j].add(i)
 }
 
 // A set of one role's options. The search copies many of these, so they don't allocate.
 pub type Options { low: u64 = 0, high: u64 = 0 }
 
+pub spec fn Options.holds(self, option: Int) -> Bool {
+  if option < 0 or option >= 128 { return false }
+  if option < 64 { ((@low >> option) & 1) == 1 } else { ((@high >> (option - 64)) & 1) == 1 }
+}
+
 pub fn Options.all(count: Int) -> Options {
+  claim every option: Int { result.holds(option) == (0 <= option < count) }
+
   var options = Options {}
-  for option in 0..count { options.add(option) }
+  for option in 0..count {
+    invariant every other: Int { options.holds(other) == (0 <= other < option) }
+
+    options.add(option)
+  }
+
   options
 }
 
@@ -44,24 +69,58 @@ pub fn Options.empty() -> Options { Options {} }
 
 pub fn Options.only(option: Int) -> Options {
   require 0 <= option < max_options
+  claim every other: Int { result.holds(other) == (other == option) }
 
   if option < 64 { Options { low: 1 << option } } else { Options { high: 1 << (option - 64) } }
 }
 
-pub fn Options.add(edit self, option: Int) { self = @union(Options.only(option)) }
-pub fn Options.has(self, option: Int) -> Bool { @has_all(Options.only(option)) }
+pub fn Options.add(edit self, option: Int) {
+  claim every other: Int {
+    @holds(other) == (other == option or (old self).holds(other))
+  }
+
+  self = @union(Options.only(option))
+}
+
+pub fn Options.has(self, option: Int) -> Bool {
+  claim result == @holds(option)
+
+  @has_all(Options.only(option))
+}
+
+pub fn Options.is_empty(self) -> Bool {
+  claim if result {
+    every option: Int { not @holds(option) }
+  }
+
+  @low == 0 and @high == 0
+}
+
 pub fn Options.has_all(self, other: Options) -> Bool { @intersection(other) == other }
 pub fn Options.count(self) -> Int { @low.count_ones() + @high.count_ones() }
 
 pub fn Options.union(self, other: Options) -> Options {
+  claim every option: Int {
+    result.holds(option) == (@holds(option) or other.holds(option))
+  }
+
   Options { low: @low | other.low, high: @high | other.high }
 }
 
 pub fn Options.intersection(self, other: Options) -> Options {
+  claim every option: Int {
+    result.holds(option) == (@holds(option) and other.holds(option))
+  }
+
   Options { low: @low & other.low, high: @high & other.high }
 }
 
 pub fn Options.cheapest(self) -> Int? {
+  claim if result is some(least) { @holds(least) }
+  claim every option: Int {
+    if @holds(option) { result is some(least) and least <= option }
+  }
+
   if @low != 0 { return @low.trailing_zeros() }
   if @high != 0 { 64 + @high.trailing_zeros() } else { none }
 }
@@ -69,6 +128,14 @@ pub fn Options.cheapest(self) -> Int? {
 // A loop visits the options from the cheapest on.
 pub Options is Iterator {
   fn next(edit self) -> Int? {
+    claim every option: Int {
+      (old self).holds(option) == (result == option or @holds(option))
+    }
+
+    claim if result is none {
+      every option: Int { not @holds(option) }
+    }
+
     option = try @cheapest()
     if @low != 0 { @low &= @low - 1 } else { @high &= @high - 1 }
     option
@@ -84,6 +151,7 @@ test "Options agree with a Set" (left: List<SomeOption>, right: List<SomeOption>
   for option in left { a.add(option) }
   for option in right { b.add(option) }
 
+  expect a.is_empty() == left.is_empty()
   expect a.count() == Set.of(left).size
   expect a.has_all(b) == Set.of(left).has_all(Set.of(right))
   expect a.union(b).list() == Set.of(left + right).keys().sorted()

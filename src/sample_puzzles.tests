@@ -38,8 +38,15 @@ pub fn all_different(role_count: Size, option_count: Size) -> Sample {
 }
 
 pub fn Sample.rules(self) -> List<Rule> {
-  @plain_rules.map(rule => {
-    Rule.new(@costs, rule.first, rule.second, (i, j) => not rule.forbidden.has((i, j)))
+  @plain_rules.map(plain => {
+    var rule = Rule.new(@costs, plain.first, plain.second)
+    for i in 0..@costs[plain.first].size {
+      for j in 0..@costs[plain.second].size {
+        if not plain.forbidden.has((i, j)) { rule.allow(i, j) }
+      }
+    }
+
+    rule
   })
 }
 

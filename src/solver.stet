@@ -239,7 +239,7 @@ fn Search.propagate(edit self, changed: [Int]) -> Bool {
       if fitting.has_all(@open[other]) { continue }
 
       @narrow(other, fitting.intersection(@open[other]))
-      if @open[other].count() == 0 { return false }
+      if @open[other].is_empty() { return false }
       pending.push(other)
     }
   }

@@ -46,9 +46,16 @@ pub fn make(brief: Brief, effort: Size) -> Verdict {
   rules = brief.pairings.map(pairing => {
     above = options[pairing.foreground]
     below = options[pairing.background]
-    Rule.new(costs, pairing.foreground, pairing.background, (i, j) => {
-      meter.contrast(above[i].color, below[j].color) is some(found) and found >= pairing.needed
-    })
+    var rule = Rule.new(costs, pairing.foreground, pairing.background)
+    for i, top in above {
+      for j, bottom in below {
+        if meter.contrast(top.color, bottom.color) is some(found) and found >= pairing.needed {
+          rule.allow(i, j)
+        }
+      }
+    }
+
+    rule
   })
 
   match solver.any_answer(costs, rules, effort) {
