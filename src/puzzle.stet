@@ -31,6 +31,17 @@ pub spec fn fit(side: [Options], own: Int, other: Int) -> Bool {
   0 <= own < side.size and side[own].holds(other)
 }
 
+// Says that each role has one of its options, and that every rule allows them.
+pub spec fn is_answer(picks: [Int], costs: [Costs], rules: [Rule]) -> Bool {
+  picks.size == costs.size
+    and (every role, pick in picks { 0 <= pick < costs[role].size })
+    and (every rule in rules { rule.is_met_by(picks) })
+}
+
+pub spec fn Rule.is_met_by(self, picks: [Int]) -> Bool {
+  @first < picks.size and @second < picks.size and @allows(picks[@first], picks[@second])
+}
+
 // Lets option `i` of the first role go with option `j` of the second.
 pub fn Rule.allow(edit self, i: Int, j: Int) {
   claim @allows(i, j)
@@ -48,6 +59,8 @@ pub fn Rule.allow(edit self, i: Int, j: Int) {
 pub type Options { low: u64 = 0, high: u64 = 0 }
 
 pub spec fn Options.holds(self, option: Int) -> Bool {
+  opaque
+
   if option < 0 or option >= 128 { return false }
   if option < 64 { ((@low >> option) & 1) == 1 } else { ((@high >> (option - 64)) & 1) == 1 }
 }

@@ -7,7 +7,7 @@
 //
 // In general the puzzle is as hard as coloring a graph, so `effort` limits how many times the
 // search may go back on a choice.
-import ./puzzle { Costs, Options, Rule }
+import ./puzzle { Costs, Options, Rule, fit, is_answer }
 
 pub type Outcome =
   | found(List<Int>)  // an option for each role
@@ -16,6 +16,11 @@ pub type Outcome =
 
 // Returns the first answer that the search comes to.
 pub fn any_answer(costs: [Costs], rules: [Rule], effort: Size) -> Outcome {
+  // A puzzle that has an answer is never called impossible.
+  claim every picks: List<Int> {
+    if is_answer(picks, costs, rules) { result is not :impossible }
+  }
+
   var search = Search.new(costs, rules, :any, effort)
   if search.run(Int.max_value()) is some(answer) { return :found(answer.options()) }
   if search.was_cut_short() { :undecided(search.unfinished.keys().sorted()) } else { :impossible }
@@ -41,6 +46,30 @@ fn Answer.options(self) -> List<Int> { @picks.sorted().map(((_, option)) => opti
 // One role's side of a rule: for each of its options, those of the other role that fit.
 type Link { other: Size, fits: [Options] }
 
+// Returns the other role's options that fit at least one of these.
+fn Link.fitting_any(self, options: Options) -> Options {
+  claim every own: Int {
+    every other: Int {
+      if options.holds(own) and fit(@fits, own, other) { result.holds(other) }
+    }
+  }
+
+  var fitting = Options.empty()
+  for option in copy options {
+    invariant every own: Int {
+      every other: Int {
+        if options.holds(own) and fit(@fits, own, other) {
+          _rest.holds(own) or fitting.holds(other)
+        }
+      }
+    }
+
+    fitting = fitting.union(@fits[option])
+  }
+
+  fitting
+}
+
 type Goal = any | cheapest
 
 type Search {
@@ -53,9 +82,50 @@ type Search {
   unfinished: Set<Int> = Set(),  // the roles of the groups that the effort didn't last for
 }
 
+// The proof that no answer is missed follows any one answer through the search. This says that the
+// picks are an answer, and that none of them has been struck out.
+spec fn is_live(picks: [Int], links: [List<Link>], open: [Options]) -> Bool {
+  fits_links(picks, links) and is_open(picks, open)
+}
+
+spec fn fits_links(picks: [Int], links: [List<Link>]) -> Bool {
+  picks.size == links.size and every role, own in links {
+    every link in own {
+      link.other < picks.size and fit(link.fits, picks[role], picks[link.other])
+    }
+  }
+}
+
+spec fn is_open(picks: [Int], open: [Options]) -> Bool {
+  picks.size == open.size and every role, options in open { options.holds(picks[role]) }
+}
+
+// Returns what `open` was when the trail had `mark` entries.
+spec fn undone(open: [Options], trail: [(Int, Options)], mark: Int) -> [Options] {
+  if trail.size <= max(mark, 0) { return open }
+  (role, options) = trail[trail.size - 1]
+  earlier = if 0 <= role < open.size { open.with_item_at(role, options) } else { open }
+  undone(earlier, trail[..trail.size - 1], mark)
+}
+
+// Says that whatever has changed since `earlier` can be undone.
+spec fn Search.leads_back_to(self, earlier: Search) -> Bool {
+  earlier.trail.is_prefix_of(@trail) and every mark in 0..=earlier.trail.size {
+    undone(@open, @trail, mark) == undone(earlier.open, earlier.trail, mark)
+  }
+}
+
 fn Search.new(costs: [Costs], rules: [Rule], goal: Goal, effort: Size) -> Search {
+  claim every picks: List<Int> {
+    if is_answer(picks, costs, rules) { is_live(picks, result.links, result.open) }
+  }
+
   var links = List.filled(costs.size, List<Link>())
   for rule in rules {
+    invariant every picks: List<Int> {
+      if is_answer(picks, costs, rules) { fits_links(picks, links) }
+    }
+
     links[rule.first].push(Link { other: rule.second, fits: rule.forward })
     links[rule.second].push(Link { other: rule.first, fits: rule.backward })
   }
@@ -70,11 +140,20 @@ fn Search.run(edit self, limit: Int) -> Answer? {
 }
 
 fn Search.solve(edit self, roles: [Int], limit: Int) -> Answer? {
+  claim @open == old @open and @trail == old @trail
+  claim if (old self).was_cut_short() { @was_cut_short() }
+  claim every picks: List<Int> {
+    if @goal == :any and is_live(picks, @links, @open) { result is not none or @was_cut_short() }
+  }
+
   groups = @groups(roles)
   bounds = groups.map(group => @lower_bound(group))
   var answer = Answer {}, still_to_pay = bounds.sum()
   for at, group in groups {
-    if answer.cost + still_to_pay >= limit { return none }
+    invariant @open == old @open and @trail == old @trail
+    invariant if (old self).was_cut_short() { @was_cut_short() }
+
+    if @is_too_dear(answer.cost + still_to_pay, limit) { return none }
     still_to_pay -= bounds[at]
     part = try @solve_group(group, limit - answer.cost - still_to_pay)
     answer.picks.extend(part.picks)
@@ -85,6 +164,12 @@ fn Search.solve(edit self, roles: [Int], limit: Int) -> Answer? {
 }
 
 fn Search.solve_group(edit self, group: [Int], limit: Int) -> Answer? {
+  claim @open == old @open and @trail == old @trail
+  claim if (old self).was_cut_short() { @was_cut_short() }
+  claim every picks: List<Int> {
+    if @goal == :any and is_live(picks, @links, @open) { result is not none or @was_cut_short() }
+  }
+
   if not group.any(role => @links[role].any(link => @clashes(role, link))) {
     picks = group.map(role => (role, @favorite(role)))
     return Answer { picks, cost: group.sum(role => @least_cost(role)) }
@@ -93,9 +178,18 @@ fn Search.solve_group(edit self, group: [Int], limit: Int) -> Answer? {
   role = @busiest(group)
   mark = @trail.size
   var best: Answer? = none
-  for attempt, (bound, option) in @ranked_options(role, group) {
+  ranked = @ranked_options(role, group)
+  for attempt, (bound, option) in ranked {
+    invariant @open == old @open and @trail == old @trail
+    invariant if (old self).was_cut_short() { @was_cut_short() }
+    invariant every picks: List<Int> {
+      if @goal == :any and is_live(picks, @links, @open) and not @was_cut_short() {
+        every tried in ranked[..attempt] { tried.1 != picks[role] }
+      }
+    }
+
     to_beat = best?.cost else limit
-    if bound >= to_beat or (attempt > 0 and not @spend_effort(group)) { break }
+    if @is_too_dear(bound, to_beat) or (attempt > 0 and not @spend_effort(group)) { break }
     if @choose(role, option) and @solve(group, to_beat) is some(answer) { best = answer }
     @undo(mark)
     if @goal == :any and best is not none { break }
@@ -104,12 +198,29 @@ fn Search.solve_group(edit self, group: [Int], limit: Int) -> Answer? {
   best
 }
 
+// Cost only rules something out in a search for the cheapest.
+fn Search.is_too_dear(self, cost: Int, limit: Int) -> Bool { @goal == :cheapest and cost >= limit }
+
 // Returns the role's workable options, each with a lower bound on what the group would then cost.
 // The most promising is first.
 fn Search.ranked_options(edit self, role: Int, group: [Int]) -> List<(Int, Int)> {
+  claim @open == old @open and @trail == old @trail
+  claim every picks: List<Int> {
+    if is_live(picks, @links, @open) {
+      any entry in result { entry.1 == picks[role] }
+    }
+  }
+
   mark = @trail.size
   var ranked = List<(Int, Int)>()
   for option in copy @open[role] {
+    invariant @open == old @open and @trail == old @trail
+    invariant every picks: List<Int> {
+      if is_live(picks, @links, @open) {
+        _rest.holds(picks[role]) or any entry in ranked { entry.1 == picks[role] }
+      }
+    }
+
     if @choose(role, option) { ranked.push((@lower_bound(group), option)) }
     @undo(mark)
   }
@@ -223,6 +334,13 @@ fn Search.busiest(self, group: [Int]) -> Int {
 
 // Returns false if this choice leaves some role with no option.
 fn Search.choose(edit self, role: Int, option: Int) -> Bool {
+  claim @leads_back_to(old self)
+  claim every picks: List<Int> {
+    if is_live(picks, @links, old @open) and picks[role] == option {
+      result and is_open(picks, @open)
+    }
+  }
+
   @narrow(role, Options.only(option))
   @propagate([role])
 }
@@ -230,12 +348,26 @@ fn Search.choose(edit self, role: Int, option: Int) -> Bool {
 // Strikes out each option that fits nothing that's left for a neighbor, starting from the roles
 // that have changed. Returns false if that leaves some role with no option.
 fn Search.propagate(edit self, changed: [Int]) -> Bool {
+  claim @leads_back_to(old self)
+  claim every picks: List<Int> {
+    if is_live(picks, @links, old @open) { result and is_open(picks, @open) }
+  }
+
   var pending = copy changed
   while pending.pop() is some(role) {
+    invariant @leads_back_to(old self)
+    invariant every picks: List<Int> {
+      if is_live(picks, @links, old @open) { is_open(picks, @open) }
+    }
+
     for at in 0..@links[role].size {
+      invariant @leads_back_to(old self)
+      invariant every picks: List<Int> {
+        if is_live(picks, @links, old @open) { is_open(picks, @open) }
+      }
+
       other = @links[role][at].other
-      var fitting = Options.empty()
-      for option in copy @open[role] { fitting = fitting.union(@links[role][at].fits[option]) }
+      fitting = @links[role][at].fitting_any(@open[role])
       if fitting.has_all(@open[other]) { continue }
 
       @narrow(other, fitting.intersection(@open[other]))
@@ -248,10 +380,21 @@ fn Search.propagate(edit self, changed: [Int]) -> Bool {
 }
 
 fn Search.narrow(edit self, role: Int, options: Options) {
+  claim @leads_back_to(old self)
+  claim @open == (old @open).with_item_at(role, options)
+
   @trail.push((role, @open[role]))
   @open[role] = options
 }
 
 fn Search.undo(edit self, mark: Int) {
-  while @trail.size > mark and @trail.pop() is some((role, options)) { @open[role] = options }
+  proved require 0 <= mark <= @trail.size
+  claim @open == undone(old @open, old @trail, mark) and @trail == (old @trail)[..mark]
+
+  while @trail.size > mark and @trail.pop() is some((role, options)) {
+    invariant undone(@open, @trail, mark) == undone(old @open, old @trail, mark)
+    invariant mark <= @trail.size and @trail.is_prefix_of(old @trail)
+
+    @open[role] = options
+  }
 }
