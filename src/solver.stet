@@ -21,9 +21,21 @@ pub fn any_answer(costs: [Costs], rules: [Rule], effort: Size) -> Outcome {
     if is_answer(picks, costs, rules) { result is not :impossible }
   }
 
+  // It only gives up after it has gone back on as many choices as it may.
+  claim if result is :undecided(_) { Search.spend_effort.calls.size > effort }
+
+  // If every role can have its cheapest option, that takes no effort at all.
+  claim every picks: List<Int> {
+    if is_answer(picks, costs, rules) and are_cheapest(picks) { result is :found(_) }
+  }
+
   var search = Search.new(costs, rules, :any, effort)
   if search.run(Int.max_value()) is some(answer) { return :found(answer.options()) }
   if search.was_cut_short() { :undecided(search.unfinished.keys().sorted()) } else { :impossible }
+}
+
+pub spec fn are_cheapest(picks: [Int]) -> Bool {
+  every pick in picks { pick == 0 }
 }
 
 // If the effort ran out, a cheaper answer may exist, but not one that differs in just one role.
@@ -143,8 +155,12 @@ fn Search.solve(edit self, roles: [Int], limit: Int) -> Answer? {
   claim @open == old @open and @trail == old @trail
   claim if (old self).was_cut_short() { @was_cut_short() }
   claim every picks: List<Int> {
-    if @goal == :any and is_live(picks, @links, @open) { result is not none or @was_cut_short() }
+    if @goal == :any and is_live(picks, @links, @open) {
+      result is not none or (@was_cut_short() and not are_cheapest(picks))
+    }
   }
+
+  claim old @effort_to_give_up() - @effort_to_give_up() <= Search.spend_effort.calls.size
 
   groups = @groups(roles)
   bounds = groups.map(group => @lower_bound(group))
@@ -152,6 +168,7 @@ fn Search.solve(edit self, roles: [Int], limit: Int) -> Answer? {
   for at, group in groups {
     invariant @open == old @open and @trail == old @trail
     invariant if (old self).was_cut_short() { @was_cut_short() }
+    invariant old @effort_to_give_up() - @effort_to_give_up() <= Search.spend_effort.calls.size
 
     if @is_too_dear(answer.cost + still_to_pay, limit) { return none }
     still_to_pay -= bounds[at]
@@ -167,8 +184,12 @@ fn Search.solve_group(edit self, group: [Int], limit: Int) -> Answer? {
   claim @open == old @open and @trail == old @trail
   claim if (old self).was_cut_short() { @was_cut_short() }
   claim every picks: List<Int> {
-    if @goal == :any and is_live(picks, @links, @open) { result is not none or @was_cut_short() }
+    if @goal == :any and is_live(picks, @links, @open) {
+      result is not none or (@was_cut_short() and not are_cheapest(picks))
+    }
   }
+
+  claim old @effort_to_give_up() - @effort_to_give_up() <= Search.spend_effort.calls.size
 
   if not group.any(role => @links[role].any(link => @clashes(role, link))) {
     picks = group.map(role => (role, @favorite(role)))
@@ -182,6 +203,7 @@ fn Search.solve_group(edit self, group: [Int], limit: Int) -> Answer? {
   for attempt, (bound, option) in ranked {
     invariant @open == old @open and @trail == old @trail
     invariant if (old self).was_cut_short() { @was_cut_short() }
+    invariant old @effort_to_give_up() - @effort_to_give_up() <= Search.spend_effort.calls.size
     invariant every picks: List<Int> {
       if @goal == :any and is_live(picks, @links, @open) and not @was_cut_short() {
         every tried in ranked[..attempt] { tried.1 != picks[role] }
@@ -283,6 +305,11 @@ fn Search.spend_effort(edit self, group: [Int]) -> Bool {
 
   @effort_left -= 1
   true
+}
+
+// How many more calls of `spend_effort` it takes to cut the search short.
+spec fn Search.effort_to_give_up(self) -> Int {
+  if @was_cut_short() { 0 } else { @effort_left + 1 }
 }
 
 fn Search.was_cut_short(self) -> Bool { not @unfinished.is_empty() }
