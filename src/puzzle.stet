@@ -31,11 +31,13 @@ pub spec fn fit(side: [Options], own: Int, other: Int) -> Bool {
   0 <= own < side.size and side[own].holds(other)
 }
 
-// Says that each role has one of its options, and that every rule allows them.
 pub spec fn is_answer(picks: [Int], costs: [Costs], rules: [Rule]) -> Bool {
-  picks.size == costs.size
-    and (every role, pick in picks { 0 <= pick < costs[role].size })
-    and (every rule in rules { rule.is_met_by(picks) })
+  is_choice(picks, costs) and every rule in rules { rule.is_met_by(picks) }
+}
+
+// Says that each role has one of its own options.
+pub spec fn is_choice(picks: [Int], costs: [Costs]) -> Bool {
+  picks.size == costs.size and every role, pick in picks { 0 <= pick < costs[role].size }
 }
 
 pub spec fn Rule.is_met_by(self, picks: [Int]) -> Bool {
