@@ -39,6 +39,12 @@ test "each separate trouble is named" {
     """
 }
 
+test "a pairing for which the formula gives no number says so" {
+  brief = design_of(["themes only", "role a = gray", "role b = gray"]).briefs[0]
+  expect trouble(brief, :out_of_reach(Pairing { foreground: 1, background: 0, needed: 3.0 }, none))
+    == "b on a needs 3, but the formula gives no number for it"
+}
+
 test "a search that ran out of effort says so, and where" {
   lines = [
     "role a = gray",

@@ -1,0 +1,59 @@
+// What links a brief to the puzzle that the solver is given.
+part of theme
+
+spec fn offers_all(wish: Wish, options: [Option]) -> Bool {
+  every color: Rgb {
+    if grants(wish, color) {
+      any option in options { option.color == color }
+    }
+  }
+}
+
+// Says that a rule allows any two options that have the pairing's contrast.
+spec fn stands_for(
+  rule: Rule,
+  pairing: Pairing,
+  formula: Formula,
+  options: [List<Option>],
+) -> Bool {
+  rule.first == pairing.foreground < options.size
+    and rule.second == pairing.background < options.size
+    and every i, above in options[rule.first] {
+      every j, below in options[rule.second] {
+        if formula.reaches(above.color, below.color, pairing.needed) { rule.allows(i, j) }
+      }
+    }
+}
+
+// Any colors that met a conflict's pairings would be options that met its rules.
+proof fn conflict_is_at_fault(
+  brief: Brief,
+  options: [List<Option>],
+  costs: [Costs],
+  rules: [Rule],
+  conflict: [Int],
+) {
+  require options.size == costs.size == brief.roles.size, rules.size == brief.pairings.size
+  require every at, row in options {
+    row.size == costs[at].size and offers_all(brief.roles[at].wish, row)
+  }
+
+  require every at, rule in rules { stands_for(rule, brief.pairings[at], brief.formula, options) }
+  require conflicts.is_conflict(costs, rules, conflict)
+  claim are_at_fault(brief, conflict.map(at => brief.pairings[at]))
+
+  prove every colors: List<Rgb> {
+    if grants_all(brief, colors) {
+      any at in conflict { not meets(brief, brief.pairings[at], colors) }
+    }
+  } by {
+    picks = range_list(0, colors.size)
+      .map(role => options[role].find_where(option => option.color == colors[role]) else 0)
+    prove every role, pick in picks {
+      0 <= pick < options[role].size and options[role][pick].color == colors[role]
+    }
+
+    prove is_choice(picks, costs)
+    prove any at in conflict { not rules[at].is_met_by(picks) }
+  }
+}
