@@ -1,4 +1,5 @@
 import tasks
+import ./random_designs { Need, ThemePlan, random_design }
 
 const start = """
   color blue = #2457d6
@@ -40,6 +41,21 @@ test "a pair statement pairs each foreground with each background" {
   expect read.briefs[1].pairings.all(pairing => pairing.needed == 4.5)
 }
 
+test "each theme gets just the wishes and pairings that the file gives it" (seed: u64) {
+  sample = random_design(seed)
+  briefs = parse(sample.text).briefs
+  expect briefs.all(brief => brief.roles.map(role => role.name) == sample.roles)
+  expect sample.themes == briefs.map(brief => ThemePlan {
+    name: brief.name,
+    wishes: brief.roles.map(role => role.wish),
+    needs: brief.pairings.map(pairing => Need {
+      foreground: sample.roles[pairing.foreground],
+      background: sample.roles[pairing.background],
+      needed: pairing.needed,
+    }),
+  })
+}
+
 test "a design can list its own shades" {
   expect parse("shades 90, 10\n{start}").scales[0].shades.map(shade => shade.tone) == [10, 41, 90]
 }
@@ -68,6 +84,7 @@ test "a mistake is reported with its line and column" {
   expect complaint("role a = blue,\n\n  drak: blue") == "8:3: no theme named drak is declared above"
   expect complaint("pair text page = 3") == "6:11: expected on"
   expect complaint("pair text on card = 3") == "6:14: no role named card is declared above"
+  expect complaint("pair text, card on page = 3") == "6:12: no role named card is declared above"
   expect complaint("pair text on text = 3") == "6:14: text can't sit on itself"
   expect complaint("pair text on page = {each("nan", "-3", "1e999", "")}")
     == "6:21: expected a contrast such as 4.5"
