@@ -1,6 +1,7 @@
 // Reads a design file, whose format README.md describes.
 import scan { Scanner }
-import ./design { Brief, Design, Pairing, Role, Scale, Wish }
+import ./declarations { Declarations, Pair, PerTheme, Request }
+import ./design { Design, Scale }
 import ./formula { Definitions }
 import ./rgb { Rgb }
 import ./scale { Tone }
@@ -9,6 +10,12 @@ import ./scale { Tone }
 pub data Mistake { position: scan.Position? = none, message: Text }
 
 pub fn parse(text: Str) -> Design {
+  // Two themes or roles with one name would be told apart differently by each kind of output.
+  claim if succeeds {
+    are_distinct(result.briefs.map(brief => brief.name))
+      and every brief in result.briefs { are_distinct(brief.roles.map(role => role.name)) }
+  }
+
   var draft = Draft { definitions: Definitions.new() }
   for statement in statements(text.trim_prefix("\u{feff}")) {
     var input = scan.new(statement.text, scan.Comments { line: "//" })
@@ -19,6 +26,12 @@ pub fn parse(text: Str) -> Design {
   }
 
   draft.finish()
+}
+
+spec fn are_distinct(names: [Text]) -> Bool {
+  every j in 0..names.size {
+    every i in 0..j { names[i] != names[j] }
+  }
 }
 
 type Statement { first_line: Int, text: Text }
@@ -41,22 +54,18 @@ fn statements(text: Str) -> List<Statement> {
   found
 }
 
-// What has been read so far. Every theme has the same roles and pairings, in the same order.
+// What has been read so far.
 type Draft {
   definitions: Definitions,
   tones: List<Tone>? = none,
-  scales: Map<Text, Scale> = Map(),
-  themes: List<ThemeDraft> = [],
-  role_positions: Map<Text, Size> = Map(),
+  declared: Declarations = Declarations {},
 }
-
-type ThemeDraft { name: Text, roles: List<Role> = [], pairings: List<Pairing> = [] }
 
 fn Draft.read_statement(edit self, edit input: Scanner) {
   keyword = read_word(edit input)
   match keyword.text {
     "shades" => {
-      if @tones is not none or not @scales.is_empty() {
+      if @tones is not none or not @declared.scales.is_empty() {
         fail keyword.error(input, "list the shades once, above the colors")
       }
 
@@ -65,14 +74,20 @@ fn Draft.read_statement(edit self, edit input: Scanner) {
     "color" => @read_color(edit input)
     "let" => @definitions.read(edit input)
     "themes" => {
-      if not @themes.is_empty() { fail keyword.error(input, "the themes are already listed") }
+      if not @declared.themes.is_empty() {
+        fail keyword.error(input, "the themes are already listed")
+      }
+
       @read_themes(edit input)
     }
     "role" => {
-      if @themes.is_empty() { fail keyword.error(input, "list the themes above the roles") }
+      if @declared.themes.is_empty() {
+        fail keyword.error(input, "list the themes above the roles")
+      }
+
       @read_role(edit input)
     }
-    "pair" => @read_pairings(edit input)
+    "pair" => @read_pair(edit input)
     else => fail keyword.error(input, "expected shades, color, let, themes, role or pair")
   }
 
@@ -82,81 +97,79 @@ fn Draft.read_statement(edit self, edit input: Scanner) {
 // color brand = #2457d6
 fn Draft.read_color(edit self, edit input: Scanner) {
   name = read_name(edit input)
-  if @scales.has(name.text) or name.text == "pin" { fail name.taken(input) }
+  if @declared.scales.has(name.text) or name.text == "pin" { fail name.taken(input) }
   input.expect_token("=")
   house = read_hex(edit input)
   shades = scale.grow(house, @tones else scale.usual_tones)
-  @scales[name.text] = Scale { name: name.text, house, shades }
+  @declared.scales[name.text] = Scale { name: name.text, house, shades }
 }
 
 // themes light, dark
 fn Draft.read_themes(edit self, edit input: Scanner) {
   for name in read_list(edit input, read_name) {
-    if @themes.any(theme => theme.name == name.text) { fail name.taken(input) }
-    @themes.push(ThemeDraft { name: name.text })
+    if @declared.themes.has(name.text) { fail name.taken(input) }
+    @declared.themes.add(name.text)
   }
 }
 
 // role page = gray 98, dark: gray 10
 fn Draft.read_role(edit self, edit input: Scanner) {
   name = read_name(edit input)
-  if @role_positions.has(name.text) { fail name.taken(input) }
-  wishes = @read_for_each_theme(edit input, (edit rest) => @read_wish(edit rest))
-  @role_positions[name.text] = @role_positions.size
-  for at, wish in wishes { @themes[at].roles.push(Role { name: name.text, wish }) }
+  if @declared.roles.has(name.text) { fail name.taken(input) }
+  requests = @read_for_each_theme(edit input, (edit rest) => @read_request(edit rest))
+  @declared.roles[name.text] = requests
 }
 
 // One of: brand, brand 40, pin brand, pin brand 40, pin #ffffff
-fn Draft.read_wish(self, edit input: Scanner) -> Wish {
+fn Draft.read_request(self, edit input: Scanner) -> Request {
   is_pinned = input.eat_keyword("pin", word_characters)
   if input.skip_to_token() == '#' {
     if not is_pinned { fail input.error("write pin before an exact color") }
-    return :pinned(read_hex(edit input))
+    return :pin_exact(read_hex(edit input))
   }
 
   name = read_name(edit input)
-  named = @scales.get(name.text) else fail name.unknown(input, "color")
+  named = @declared.scales.get(name.text) else fail name.unknown(input, "color")
   has_tone = input.skip_to_token() is some(next) and next != ','
-  tone = if has_tone { read_tone(edit input) } else { scale.tone_of(named.house) }
-  if is_pinned { :pinned(scale.shade(named.house, tone)) } else { :near(named, tone) }
+  tone: Tone? = if has_tone { read_tone(edit input) } else { none }
+  if is_pinned { :pin_shade(named, tone) } else { :prefer(named, tone) }
 }
 
 // pair text, link on page, card = 4.5, high-contrast: 7
-fn Draft.read_pairings(edit self, edit input: Scanner) {
+fn Draft.read_pair(edit self, edit input: Scanner) {
   foregrounds = read_list(edit input, read_name)
   if not input.eat_keyword("on", word_characters) { fail input.error("expected on") }
   backgrounds = read_list(edit input, read_name)
 
-  var pairs = List<(Size, Size)>()
   for above in foregrounds {
-    foreground = @role_positions.get(above.text) else fail above.unknown(input, "role")
+    if not @declared.roles.has(above.text) { fail above.unknown(input, "role") }
     for below in backgrounds {
-      background = @role_positions.get(below.text) else fail below.unknown(input, "role")
-      if foreground == background { fail below.error(input, "{below.text} can't sit on itself") }
-      pairs.push((foreground, background))
+      if not @declared.roles.has(below.text) { fail below.unknown(input, "role") }
+      if above.text == below.text { fail below.error(input, "{below.text} can't sit on itself") }
     }
   }
 
-  for at, needed in @read_for_each_theme(edit input, read_contrast) {
-    for (foreground, background) in pairs {
-      @themes[at].pairings.push(Pairing { foreground, background, needed })
-    }
-  }
+  needs = @read_for_each_theme(edit input, read_contrast)
+  @declared.pairs.push(Pair {
+    foregrounds: foregrounds.map(word => word.text),
+    backgrounds: backgrounds.map(word => word.text),
+    needs,
+  })
 }
 
-// Reads `= usual, theme: exception, …`, and returns the value for each theme in order.
+// Reads `= usual, theme: exception, …`, which has to give every theme a value.
 fn Draft.read_for_each_theme<T: Copy + Owned>(
   self,
   edit input: Scanner,
   read_value: fn(edit Scanner) -> T fails scan.ParseError,
-) -> List<T> {
+) -> PerTheme<T> {
   input.expect_token("=")
   var usual: T? = none, exceptions = Map<Text, T>()
   loop {
     var ahead = copy input
     label = read_word(edit ahead)
     if ahead.eat_token(":") {
-      if not @themes.any(theme => theme.name == label.text) { fail label.unknown(input, "theme") }
+      if not @declared.themes.has(label.text) { fail label.unknown(input, "theme") }
       if exceptions.has(label.text) { fail label.error(input, "{label.text} already has a value") }
       input = ahead
       exceptions[label.text] = read_value(edit input)
@@ -171,20 +184,23 @@ fn Draft.read_for_each_theme<T: Copy + Owned>(
     if not input.eat_token(",") { break }
   }
 
-  @themes.map(theme => {
-    exceptions.get(theme.name) else usual else fail input.error("{theme.name} has no value")
-  })
+  for theme in @declared.themes {
+    if usual is none and not exceptions.has(theme) { fail input.error("{theme} has no value") }
+  }
+
+  PerTheme { usual, exceptions }
 }
 
 fn Draft.finish(take self) -> Design {
-  if @role_positions.is_empty() { fail Mistake { message: "there are no roles" } }
+  claim if succeeds {
+    result.briefs.map(brief => brief.name) == (old @declared).themes.keys()
+      and every brief in result.briefs { (old @declared).are_kept_by(brief) }
+  }
+
+  if @declared.roles.is_empty() { fail Mistake { message: "there are no roles" } }
   supplied = (take @definitions).finish()
     else fail Mistake { message: "there's no formula: add `let contrast = …`" }
-  briefs = @themes.map(theme => {
-    Brief { name: theme.name, formula: supplied, roles: theme.roles, pairings: theme.pairings }
-  })
-
-  Design { scales: @scales.values(), briefs }
+  @declared.design(supplied)
 }
 
 // A name, a number or a color, with its offset for error messages.

@@ -1,4 +1,5 @@
 import tasks
+import ./design { Role }
 import ./random_designs { Need, ThemePlan, random_design }
 
 const start = """

@@ -36,11 +36,14 @@ pub fn random_design(seed: u64) -> RandomDesign {
 
   roles = some_of(edit rng, names, 4)
   for count, role in roles {
-    (written, wishes) = for_each_theme(edit rng, themes, (edit source) => random_wish(edit source, scales))
+    (written, wishes) =
+      for_each_theme(edit rng, themes, (edit source) => random_wish(edit source, scales))
     lines.push("role {role} = {written}")
     for at, wish in wishes { themes[at].wishes.push(wish) }
     if count > 0 {
-      for _ in 0..rng.below(3) { lines.push(random_pair(edit rng, roles[..count + 1], edit themes)) }
+      for _ in 0..rng.below(3) {
+        lines.push(random_pair(edit rng, roles[..count + 1], edit themes))
+      }
     }
   }
 
@@ -82,7 +85,9 @@ fn random_pair(edit rng: Rng, roles: [Text], edit themes: List<ThemePlan>) -> Te
 
   for at, needed in needs {
     for foreground in foregrounds {
-      for background in backgrounds { themes[at].needs.push(Need { foreground, background, needed }) }
+      for background in backgrounds {
+        themes[at].needs.push(Need { foreground, background, needed })
+      }
     }
   }
 

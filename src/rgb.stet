@@ -11,10 +11,29 @@ pub const white = Rgb { red: 255, green: 255, blue: 255 }
 // Reads #rrggbb or #rgb. Other CSS notations can name colors that would have to be rounded, which
 // a pinned color mustn't be.
 pub fn parse(text: Str) -> Rgb? {
+  claim if result is some(color) { is_written_as(color, text) }
+
   digits = try text.strip_prefix("#")
   pairs = if digits.size == 3 { digits.bytes.flat_map(d => [d, d]) } else { copy digits.bytes }
   [red, green, blue] = try codec.from_hex(pairs) else return none
   Rgb { red, green, blue }
+}
+
+spec fn is_written_as(color: Rgb, text: [u8]) -> Bool {
+  if text.size == 4 {
+    return is_long_form(color, [text[0], text[1], text[1], text[2], text[2], text[3], text[3]])
+  }
+
+  is_long_form(color, text)
+}
+
+// Says that some text is this color as #rrggbb.
+pub spec fn is_long_form(color: Rgb, text: [u8]) -> Bool {
+  text.size == 7
+    and text[0] == '#'
+    and spells(text[1], text[2], color.red)
+    and spells(text[3], text[4], color.green)
+    and spells(text[5], text[6], color.blue)
 }
 
 // Says that two characters are this channel in hexadecimal.
@@ -37,10 +56,7 @@ pub fn channel_hex(channel: u8) -> Text {
 
 // Returns the color as #rrggbb.
 pub fn Rgb.hex(self) -> Text {
-  claim result.size == 7 and result[0] == '#'
-  claim spells(result[1], result[2], @red)
-  claim spells(result[3], result[4], @green)
-  claim spells(result[5], result[6], @blue)
+  claim is_long_form(self, result)
 
   "#{channel_hex(@red)}{channel_hex(@green)}{channel_hex(@blue)}"
 }
