@@ -2,12 +2,10 @@
 import cli
 import io
 import system
-import ./design { Scale }
 import ./design_file
-import ./exports { File }
 import ./output_folder
+import ./outputs
 import ./report
-import ./swatches
 import ./theme { Verdict }
 
 const exit_withheld: u8 = 1
@@ -34,7 +32,8 @@ fn main() -> u8 {
   }
 
   verdicts = given.briefs.map(brief => theme.make(brief, options.effort))
-  output_folder.replace_in(options.folder.path(), files_for(given.scales, verdicts)) catch e {
+  files = outputs.files_for(given.scales, verdicts)
+  output_folder.replace_in(options.folder.path(), files) catch e {
     return complain(exit_not_written, match e {
       output_folder.ForeignFile(foreign) =>
         "nothing was written, since it would destroy {foreign.path}: move that file first"
@@ -47,14 +46,6 @@ fn main() -> u8 {
   }
 
   if verdicts.all(verdict => verdict is :made(_)) { 0 } else { exit_withheld }
-}
-
-fn files_for(scales: [Scale], verdicts: [Verdict]) -> List<File> {
-  themes = verdicts.filter_map(verdict => if verdict is :made(made) { made } else { none })
-  exports.style_sheets(themes)
-    + themes.map(exports.android_resources)
-    + exports.apple_catalog(themes)
-    + [swatches.page(scales, verdicts)]
 }
 
 fn print_report(verdicts: [Verdict]) {

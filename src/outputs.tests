@@ -1,0 +1,177 @@
+// These tests go from the text of a random design to its files, and read those back.
+import json
+import ./design { Wish }
+import ./design_file
+import ./random_designs { RandomDesign, ThemePlan, model_contrast, random_design }
+import ./rgb { Rgb }
+import ./sample_designs { plenty }
+
+// A color that a file gives for a role in a theme.
+type Reading { theme: Text, role: Text, color: Rgb }
+
+fn files_of(sample: RandomDesign, effort: Size) -> List<File> {
+  given = design_file.parse(sample.text)
+  files_for(given.scales, given.briefs.map(brief => theme.make(brief, effort)))
+}
+
+// Returns what's between the first `open` and the `close` after it.
+fn between(text: Str, open: Str, close: Str) -> Text {
+  (_, some(rest)) = text.cut_text(open) else panic("there's no {open} in {text}")
+  (inside, some(_)) = rest.cut_text(close) else panic("there's no {close} in {rest}")
+  inside
+}
+
+// Returns what follows each `marker`, up to the next.
+fn after_each(text: Str, marker: Str) -> List<Str> { copy text.split_text(marker).list()[1..] }
+
+fn color_of(channels: [Str], radix: Int) -> Rgb {
+  [red, green, blue] = channels.map(
+    digits => u8(digits.parse_digits(radix) else panic("not a number"))
+  ) else panic("not three channels")
+  Rgb { red, green, blue }
+}
+
+fn from_hex(digits: Str) -> Rgb { color_of([digits[..2], digits[2..4], digits[4..]], 16) }
+
+fn from_style(html: Str, property: Str) -> Rgb {
+  color_of(between(html, "\"{property}: rgb(", ")\"").split_text(", ").list(), 10)
+}
+
+fn read_rule(name: Str, rule: Str) -> List<Reading> {
+  after_each(between(rule, "\{", "}"), "  --color-").map(line => {
+    Reading { theme: name, role: line.cut(':').0, color: from_hex(between(line, ": #", ";")) }
+  })
+}
+
+fn read_sheets(files: [File]) -> List<Reading> {
+  files
+    .filter(file => file.path.starts_with("css/"))
+    .flat_map(
+      file => read_rule(between(file.path, "/", ".css"), between(file.contents + "$", ":root", "$"))
+    )
+}
+
+fn read_combined_sheet(files: [File]) -> List<Reading> {
+  files
+    .filter(file => file.path == "themes.css")
+    .flat_map(
+      file => after_each(file.contents, "[data-theme=\"")
+        .flat_map(rule => read_rule(rule.cut('"').0, rule))
+    )
+}
+
+fn read_android(files: [File]) -> List<Reading> {
+  files.filter(file => file.path.starts_with("android/")).flat_map(file => {
+    after_each(file.contents, "<color name=\"theme_").map(element => Reading {
+      theme: between(file.path, "/", "/theme_colors.xml"),
+      role: element.cut('"').0.replace("_", "-"),
+      color: from_hex(between(element, ">#", "</color>")),
+    })
+  })
+}
+
+fn read_apple(files: [File]) -> List<Reading> {
+  files.filter(file => file.path.ends_with(".colorset/Contents.json")).map(file => {
+    [_, _, name, folder, _] = file.path.split('/').list() else panic("{file.path} is misplaced")
+    tree = json.parse(file.contents)
+    components = tree.at("colors").item(0).at("color").at("components")
+    digits: List<Text> =
+      ["red", "green", "blue"].map(channel => components.at(channel).text().trim_prefix("0x"))
+    Reading { theme: name, role: folder.trim_suffix(".colorset"), color: from_hex(digits.join("")) }
+  })
+}
+
+// Returns the swatch page's section for each theme, with the theme's name.
+fn sections(files: [File]) -> List<(Text, Text)> {
+  page = files.first_where(file => file.path == "swatches.html") else panic("there's no page")
+  all = after_each(page.contents, "<section>")
+  all[..all.size - 1].map(section => (between(section, "<h2>", "</h2>"), "{section}"))
+}
+
+fn read_tiles(files: [File], color_in: fn(Str) -> Rgb) -> List<Reading> {
+  sections(files).filter(((_, html)) => html.contains("tiles roles")).flat_map(((name, html)) => {
+    after_each(between(html, "tiles roles", "</ul>"), "<li>").map(tile => Reading {
+      theme: name,
+      role: between(tile, "<b>", "</b>"),
+      color: color_in(tile),
+    })
+  })
+}
+
+test "every file gives the same color for a role, and so does each pairing's sample" (seed: u64) {
+  sample = random_design(seed)
+  files = files_of(sample, each(0, plenty))
+  expect Set.of(files.map(file => file.path)).size == files.size
+
+  readings = read_sheets(files)
+  expect read_combined_sheet(files) == readings
+  expect read_android(files) == readings
+  expect read_apple(files) == readings
+  expect read_tiles(files, tile => from_style(tile, "background")) == readings
+  expect read_tiles(files, tile => from_hex(between(tile, "<code>#", "</code>"))) == readings
+
+  shown = sections(files)
+  expect shown.map(((name, _)) => name) == sample.themes.map(plan => plan.name)
+  for at, plan in sample.themes {
+    html = shown[at].1
+    own = readings.filter(reading => reading.theme == plan.name)
+    if own.is_empty() {
+      expect html.contains("This theme is withheld") and not html.contains("rgb(")
+      expect not files.any(file => file.path.split('/').has(plan.name))
+      continue
+    }
+
+    expect own.map(reading => reading.role) == sample.roles
+    colors = Map.of(own, reading => (reading.role, reading.color))
+    samples = after_each(between(html, "tiles pairings", "</ul>"), "<li>").map(tile => {
+      (between(tile, "<b>", "</b>"), from_style(tile, "color"), from_style(tile, "background"))
+    })
+
+    expect samples == plan.needs.map(need => {
+      ("{need.foreground} on {need.background}", colors[need.foreground], colors[need.background])
+    })
+  }
+}
+
+// Tries every choice of colors, and returns those that meet the plan, each with its distance.
+fn workable(roles: [Text], plan: ThemePlan) -> List<(Int, List<Rgb>)> {
+  var choices: List<(Int, List<Rgb>)> = [(0, [])]
+  for wish in plan.wishes {
+    choices = choices.flat_map(((distance, colors)) => {
+      candidates(wish).map(((moved, color)) => (distance + moved * moved, colors + [color]))
+    })
+  }
+
+  choices.filter(((_, colors)) => plan.needs.all(need => {
+    color = Map.of_pairs(List.filled_by(roles.size, at => (roles[at], colors[at])))
+    model_contrast(color[need.foreground], color[need.background]) >= need.needed
+  }))
+}
+
+fn candidates(wish: Wish) -> List<(Int, Rgb)> {
+  match wish {
+    :pinned(color) => [(0, color)]
+    :near(scale, tone) => scale.shades.map(shade => (shade.tone - tone, shade.color))
+  }
+}
+
+test "the files have the closest colors that keep the design, for each theme that has any" (
+  seed: u64,
+) {
+  sample = random_design(seed)
+  readings = read_sheets(files_of(sample, plenty))
+  for plan in sample.themes {
+    colors = readings.filter(reading => reading.theme == plan.name).map(reading => reading.color)
+    choices = workable(sample.roles, plan)
+    match choices.map(choice => choice.0).min() {
+      some(least) => expect choices.has((least, colors))
+      none => expect colors.is_empty()
+    }
+  }
+}
+
+test "the random designs have plenty of themes that are withheld, and plenty with a moved role" {
+  pages = List.filled_by(100, seed => sections(files_of(random_design(u64(seed)), plenty))).join([])
+  expect pages.count(((_, html)) => html.contains("withheld")) >= 20
+  expect pages.count(((_, html)) => html.contains("moved from")) >= 20
+}
