@@ -1,6 +1,8 @@
 // The files that programs read. None of them works out a color: each spells the ones in a Theme.
 // Names need no escaping, since a design file allows only letters, digits and hyphens in them.
-import ./rgb { Rgb }
+part exports_meaning
+
+import ./rgb
 import ./theme { Theme }
 
 // `path` is relative to the output folder.
@@ -10,29 +12,48 @@ const notice = "Generated by rolecolors. Edit the design file instead."
 
 // Returns a sheet for each theme, and one with them all for pages that switch by an attribute.
 pub fn style_sheets(themes: [Theme]) -> List<File> {
+  claim result.size == themes.size + 1 and is_combined_sheet(result[themes.size], themes)
+  claim every at, made in themes { is_own_sheet(result[at], made) }
+
   var files = List<File>(), combined = "/* {notice} */\n"
-  for made in themes {
-    contents = "/* {notice} */\n{css_rule(":root", made)}"
+  for done, made in themes {
+    invariant files.size == done and every at in 0..done { is_own_sheet(files[at], themes[at]) }
+    invariant combined.bytes
+      == "/* {notice} */\n".bytes + themes[..done].flat_map(made => themed_block(made))
+
+    block = css_properties(made)
+    contents = "/* {notice} */\n:root {block}"
     files.push(File { path: "css/{made.brief.name}.css", contents })
-    combined.add(css_rule("[data-theme=\"{made.brief.name}\"]", made))
+    combined.add("[data-theme=\"{made.brief.name}\"] {block}")
   }
 
   files + [File { path: "themes.css", contents: combined }]
 }
 
-fn css_rule(selector: Str, made: Theme) -> Text {
-  var rule = "{selector} \{\n"
+fn css_properties(made: Theme) -> Text {
+  claim result.bytes == css_block(made)
+
+  var block = "\{\n"
   for at, role in made.brief.roles {
-    rule.add("  --color-{role.name}: {made.colors[at].hex()};\n")
+    invariant block.bytes == "\{\n".bytes + range_list(0, at).flat_map(done => css_line(made, done))
+
+    block.add("  --color-{role.name}: {made.colors[at].hex()};\n")
   }
 
-  rule + "}\n"
+  block + "}\n"
 }
+
+const android_start = "<?xml version=\"1.0\" encoding=\"utf-8\"?>\n<!-- {notice} -->\n<resources>\n"
 
 // The prefix keeps a role such as `switch` from becoming a Java keyword.
 pub fn android_resources(made: Theme) -> File {
-  var xml = "<?xml version=\"1.0\" encoding=\"utf-8\"?>\n<!-- {notice} -->\n<resources>\n"
+  claim is_android_file(result, made)
+
+  var xml = "{android_start}"
   for at, role in made.brief.roles {
+    invariant xml.bytes
+      == android_start.bytes + range_list(0, at).flat_map(done => android_line(made, done))
+
     name = "theme_{role.name.replace("-", "_")}"
     xml.add("    <color name=\"{name}\">{made.colors[at].hex()}</color>\n")
   }
@@ -42,45 +63,70 @@ pub fn android_resources(made: Theme) -> File {
 
 const catalog = "apple/Themes.xcassets"
 const catalog_info = `"info": { "author": "rolecolors", "version": 1 }`
+const catalog_index = "\{ {catalog_info} }\n"
+const namespace_index = "\{ {catalog_info}, \"properties\": \{ \"provides-namespace\": true } }\n"
 
 // Returns an Xcode asset catalog with a namespace for each theme.
 pub fn apple_catalog(themes: [Theme]) -> List<File> {
-  var files: List<File> = [
-    File { path: "{catalog}/Contents.json", contents: "\{ {catalog_info} }\n" },
-  ]
-  for made in themes {
-    folder = "{catalog}/{made.brief.name}"
-    namespace = "\{ {catalog_info}, \"properties\": \{ \"provides-namespace\": true } }\n"
-    files.push(File { path: "{folder}/Contents.json", contents: namespace })
-    for at, role in made.brief.roles {
-      path = "{folder}/{role.name}.colorset/Contents.json"
-      files.push(File { path, contents: color_set(made.colors[at]) })
-    }
+  claim every made in themes { has_color_sets(result, made) }
+  claim every file in result { is_in_catalog(file, themes) }
+
+  var files: List<File> = [File { path: "{catalog}/Contents.json", contents: catalog_index }]
+  for done, made in themes {
+    invariant every earlier in themes[..done] { has_color_sets(files, earlier) }
+    invariant every file in files { is_in_catalog(file, themes) }
+
+    files.push(File {
+      path: "{catalog}/{made.brief.name}/Contents.json",
+      contents: namespace_index,
+    })
+
+    files.append(color_sets(made))
   }
 
   files
 }
 
-// Xcode also takes fractions, but those would have to be rounded.
-fn color_set(color: Rgb) -> Text {
+const color_set_start = """
+  \{
+    "colors": [
+      \{
+        "idiom": "universal",
+        "color": \{
+          "color-space": "srgb",
+          "components": \{
+
   """
-    \{
-      "colors": [
-        \{
-          "idiom": "universal",
-          "color": \{
-            "color-space": "srgb",
-            "components": \{
-              "red": "0x{rgb.channel_hex(color.red).upper_ascii()}",
-              "green": "0x{rgb.channel_hex(color.green).upper_ascii()}",
-              "blue": "0x{rgb.channel_hex(color.blue).upper_ascii()}",
-              "alpha": "1.000"
-            }
+
+const color_set_end = """
+            "alpha": "1.000"
           }
         }
-      ],
-      {catalog_info}
-    }
+      }
+    ],
+    {catalog_info}
+  }
 
-    """
+  """
+
+fn color_sets(made: Theme) -> List<File> {
+  claim result.size == made.colors.size
+    and every at, file in result { is_color_set(file, made, at) }
+
+  List.filled_by(made.colors.size, at => {
+    color = made.colors[at]
+    components =
+      component("red", color.red) + component("green", color.green) + component("blue", color.blue)
+    File {
+      path: "{catalog}/{made.brief.name}/{made.brief.roles[at].name}.colorset/Contents.json",
+      contents: color_set_start + components + color_set_end,
+    }
+  })
+}
+
+// Xcode also takes fractions, but those would have to be rounded.
+fn component(name: Str, channel: u8) -> Text {
+  claim result.bytes == apple_line(name, channel)
+
+  "          \"{name}\": \"0x{rgb.channel_hex(channel).upper_ascii()}\",\n"
 }

@@ -28,7 +28,7 @@ spec fn is_written_as(color: Rgb, text: [u8]) -> Bool {
 }
 
 // Says that some text is this color as #rrggbb.
-pub spec fn is_long_form(color: Rgb, text: [u8]) -> Bool {
+spec fn is_long_form(color: Rgb, text: [u8]) -> Bool {
   text.size == 7
     and text[0] == '#'
     and spells(text[1], text[2], color.red)
@@ -43,10 +43,30 @@ spec fn spells(high: u8, low: u8, channel: u8) -> Bool {
     and Int(sixteens) * 16 + ones == channel
 }
 
+// How the outputs write a color and a channel.
+pub spec fn long_form(color: Rgb) -> [u8] {
+  claim is_long_form(color, result)
+
+  "#".bytes + digits_of(color.red) + digits_of(color.green) + digits_of(color.blue)
+}
+
+pub spec fn digits_of(channel: u8) -> [u8] {
+  claim result.size == 2 and spells(result[0], result[1], channel)
+
+  [digit_for(channel / 16), digit_for(channel % 16)]
+}
+
+spec fn digit_for(value: u8) -> u8 {
+  require value < 16
+
+  if value < 10 { '0' + value } else { 'a' + (value - 10) }
+}
+
 const hex_digits = "0123456789abcdef"
 
 pub fn channel_hex(channel: u8) -> Text {
   claim result.size == 2 and spells(result[0], result[1], channel)
+  claim result.bytes == digits_of(channel)
 
   var text = ""
   text.push(hex_digits[channel / 16])
@@ -56,7 +76,7 @@ pub fn channel_hex(channel: u8) -> Text {
 
 // Returns the color as #rrggbb.
 pub fn Rgb.hex(self) -> Text {
-  claim is_long_form(self, result)
+  claim is_long_form(self, result) and result.bytes == long_form(self)
 
   "#{channel_hex(@red)}{channel_hex(@green)}{channel_hex(@blue)}"
 }
