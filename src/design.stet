@@ -5,18 +5,26 @@ import ./scale { Shade, Tone }
 
 pub data Design { scales: List<Scale>, briefs: List<Brief> }
 
+// Names go into style sheets, XML and file names as they are. With no capitals or underscores, two
+// of them stay distinct on Android, and on a disk that ignores case.
+pub type Name = Text where is_name(it)
+
+pub fn is_name(text: Str) -> Bool {
+  text.get(0) is some('a'..='z') and text.bytes.all(c => c is 'a'..='z' | '0'..='9' | '-')
+}
+
 // A house color and its shades.
 pub data Scale { name: Text, house: Rgb, shades: List<Shade> } where not shades.is_empty()
 
 // All that's asked of one theme.
-pub data Brief { name: Text, formula: Formula, roles: List<Role>, pairings: List<Pairing> }
+pub data Brief { name: Name, formula: Formula, roles: List<Role>, pairings: List<Pairing> }
   where every pairing in pairings {
     pairing.foreground < roles.size
       and pairing.background < roles.size
       and pairing.foreground != pairing.background
   }
 
-pub data Role { name: Text, wish: Wish }
+pub data Role { name: Name, wish: Wish }
 
 pub type Wish =
   | pinned(Rgb)                     // exactly this color

@@ -1,7 +1,7 @@
 // Reads a design file, whose format README.md describes.
 import scan { Scanner }
 import ./declarations { Declarations, Pair, PerTheme, Request }
-import ./design { Design, Scale }
+import ./design { Design, Scale, is_name }
 import ./formula { Definitions }
 import ./rgb { Rgb }
 import ./scale { Tone }
@@ -227,13 +227,9 @@ fn Word.unknown(self, input: Scanner, kind: Str) -> scan.ParseError {
   @error(input, "no {kind} named {@text} is declared above")
 }
 
-// Names go into style sheets, XML and file names as they are. With no capitals or underscores, two
-// of them stay distinct on Android, and on a disk that ignores case.
 fn read_name(edit input: Scanner) -> Word {
   word = read_word(edit input)
-  is_name = word.text.get(0) is some('a'..='z')
-    and word.text.bytes.all(c => c is 'a'..='z' | '0'..='9' | '-')
-  if not is_name {
+  if not is_name(word.text) {
     fail word.error(input, "expected a lower-case name such as button-label")
   }
 

@@ -1,6 +1,8 @@
 // The page on which people look over the themes and the scales.
+part swatches_meaning
+
 import markup
-import ./design { Brief, Pairing, Scale }
+import ./design { Brief, Name, Pairing, Scale, is_name }
 import ./exports { File }
 import ./report
 import ./rgb { Rgb }
@@ -9,12 +11,12 @@ import ./theme { Theme, Trouble, Verdict }
 const style: Html = embed "swatch_style.html"
 
 pub fn page(scales: [Scale], verdicts: [Verdict]) -> File {
-  themes = verdicts.map(verdict => match verdict {
-    :made(made) => theme_section(made)
-    :withheld(brief, troubles) => withheld_section(brief, troubles)
-  })
+  claim result.path == "swatches.html"
+  claim every verdict in verdicts {
+    if verdict is :made(made) { is_shown(made, result.contents) }
+  }
 
-  html: Html = """
+  var html: Html = """
     <!doctype html>
     <html lang="en">
     <meta charset="utf-8">
@@ -22,32 +24,50 @@ pub fn page(scales: [Scale], verdicts: [Verdict]) -> File {
     <title>Color themes</title>
     {style}
     <h1>Color themes</h1>
-    {themes}<section>
-    <h2>Scales</h2>
-    {scales.map(scale_row)}</section>
-    </html>
 
     """
+  for done, verdict in verdicts {
+    invariant every earlier in verdicts[..done] {
+      if earlier is :made(made) { is_shown(made, html.text()) }
+    }
+
+    append(edit html, match verdict {
+      :made(made) => theme_section(made)
+      :withheld(brief, troubles) => withheld_section(brief, troubles)
+    })
+  }
+
+  append(edit html, "<section>\n<h2>Scales</h2>\n{scales.map(scale_row)}</section>\n</html>\n")
   File { path: "swatches.html", contents: html.into_text() }
 }
 
 fn theme_section(made: Theme) -> Html {
-  roles = List.filled_by(made.colors.size, at => {
-    tile(made.colors[at], made.brief.roles[at].name, report.origin(made, at))
-  })
+  claim is_section(result.text(), made)
 
-  """
-    <section>
-    <h2>{made.brief.name}</h2>
-    <h3>Roles</h3>
-    <ul class="tiles roles">
-    {roles}</ul>
-    <h3>Pairings</h3>
-    <ul class="tiles pairings">
-    {made.brief.pairings.map(pairing => sample(made, pairing))}</ul>
-    </section>
+  var html = section_start(made.brief.name)
+  append(edit html, "<h3>Roles</h3>\n<ul class=\"tiles roles\">\n")
+  for at, role in made.brief.roles {
+    append(edit html, tile(made.colors[at], role.name, report.origin(made, at)))
+  }
 
-    """
+  append(edit html, "</ul>\n<h3>Pairings</h3>\n<ul class=\"tiles pairings\">\n")
+  for pairing in made.brief.pairings { append(edit html, sample(made, pairing)) }
+  append(edit html, "</ul>\n</section>\n")
+  html
+}
+
+fn section_start(name: Name) -> Html {
+  claim result.text() == "<section>\n<h2>{name}</h2>\n"
+
+  "<section>\n<h2>{name}</h2>\n"
+}
+
+// This is `Html.add`, with the claims that the page's proof needs.
+fn append(edit html: Html, more: Html) {
+  claim html.text().bytes == (old html).text().bytes + more.text().bytes
+  claim html.text().bytes.contains(more.text())
+
+  html.add(more)
 }
 
 fn withheld_section(brief: Brief, troubles: [Trouble]) -> Html {
@@ -71,6 +91,8 @@ fn scale_row(scale: Scale) -> Html {
 }
 
 fn tile(color: Rgb, name: Str, note: Str) -> Html {
+  claim if is_name(name) { result.text().bytes.starts_with(tile_start(color, name)) }
+
   """
     <li><div class="chip" style="background: rgb({color.red}, {color.green}, {color.blue})"></div>
     <b>{name}</b><code>{color.hex()}</code><small>{note}</small></li>
@@ -79,14 +101,31 @@ fn tile(color: Rgb, name: Str, note: Str) -> Html {
 }
 
 fn sample(made: Theme, pairing: Pairing) -> Html {
+  claim result.text().bytes.starts_with(sample_start(made, pairing))
+
   fg = made.colors[pairing.foreground]
   bg = made.colors[pairing.background]
   contrast = made.brief.formula.contrast(fg, bg) else panic("a theme's pairings have contrasts")
+  needed = pairing.needed.without_exponent()
+  roles = made.brief.roles
+  var html = sample_chip(fg, bg)
+  html.add(caption(roles[pairing.foreground].name, roles[pairing.background].name))
+  html.add("\n<small>{report.contrast(contrast)}, needs {needed}</small></li>\n")
+  html
+}
+
+fn sample_chip(fg: Rgb, bg: Rgb) -> Html {
+  claim result.text().bytes == text_on_color(fg, bg)
+
   """
     <li><div class="chip sample" style="background: rgb({bg.red}, {bg.green}, {bg.blue})">
     <span style="color: rgb({fg.red}, {fg.green}, {fg.blue})">The quick brown fox</span></div>
-    <b>{report.pairing_name(made.brief, pairing)}</b>
-    <small>{report.contrast(contrast)}, needs {pairing.needed.without_exponent()}</small></li>
 
     """
+}
+
+fn caption(above: Name, below: Name) -> Html {
+  claim result.text() == "<b>{above} on {below}</b>"
+
+  "<b>{above} on {below}</b>"
 }
