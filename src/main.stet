@@ -23,6 +23,20 @@ Options is cli.Cli {
   design as "DESIGN", folder as "FOLDER", effort as "--effort N"
 }
 
+// What's written is the files for a verdict on each theme of the design that was read, and nothing
+// is written in any other way.
+claim before output_folder.replace_in(_, files) {
+  any design_file.parse(_) returned given {
+    any outputs.files_for(_, verdicts) returned _ {
+      outputs.are_files_for(verdicts, files)
+        and verdicts.size == given.briefs.size
+        and every at, verdict in verdicts { verdict.is_about(given.briefs[at]) }
+    }
+  }
+}
+
+claim never uses files except [files.read, output_folder.replace_in]
+
 fn main() -> u8 {
   options = cli.read<Options>("rolecolors") catch e { return cli.report(e) }
   text = io.read_text(options.design.path()) catch e { return complain(exit_bad_design, "{e}") }

@@ -24,6 +24,13 @@ pub type Theme {
 
 pub type Verdict = made(Theme) | withheld(Brief, List<Trouble>)
 
+pub spec fn Verdict.is_about(self, brief: Brief) -> Bool {
+  match self {
+    :made(made) => identical(made.brief, brief)
+    :withheld(named, _) => identical(named, brief)
+  }
+}
+
 pub type Trouble =
   | out_of_reach(Pairing, best: F64?)  // `best` is none if the formula never gives a number
   | conflict(List<Pairing>)            // each can be met, but not all at once
