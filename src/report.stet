@@ -72,5 +72,9 @@ pub fn pairing_name(brief: Brief, pairing: Pairing) -> Text {
 pub fn contrast(value: F64) -> Text {
   digits = value.without_exponent()
   point = digits.find('.') else return digits
-  digits.first_bytes(point + 3)
+  cut = digits.first_bytes(point + 3)
+  if value > 0.0 or cut == digits { return cut }
+
+  // Cutting a negative number has raised it.
+  ((cut.to_float() else panic("a number's first digits are a number")) - 0.01).to_fixed(2)
 }

@@ -9,6 +9,15 @@ fn refusal(lines: [Str], effort: Size) -> Text {
 expect [4.499, 21.0, 4.35, 0.0000001].map(value => contrast(value))
   == ["4.49", "21", "4.35", "0.00"]
 
+// A formula with a sign, as APCA has, can give a negative contrast.
+expect [-0.001, -63.066, -9.999, -4.5].map(value => contrast(value))
+  == ["-0.01", "-63.07", "-10.00", "-4.5"]
+
+test "a contrast is never shown as more than it is" (numerator: i32, denominator: u16) {
+  value = F64(numerator) / (F64(denominator) + 1.0)
+  expect contrast(value).to_float() is some(shown) and value - 0.010001 < shown <= value
+}
+
 test "only a role that passed up a nearer shade is reported as moved" {
   only = theme_of([
     "themes only",
