@@ -39,7 +39,9 @@ type Statement { first_line: Int, text: Text }
 // A statement is a line together with the indented lines below it.
 fn statements(text: Str) -> List<Statement> {
   var found = List<Statement>(), previous_line = 0
-  for at, line in text.lines() {
+
+  // An editor shows a lone CR as a line break, so it mustn't let a comment hide the next line.
+  for at, line in text.replace("\r\n", "\n").replace("\r", "\n").lines() {
     if line.is_blank() or line.trim_start().starts_with("//") { continue }
     number = at + 1
     if line[0].is_space() and not found.is_empty() {

@@ -67,6 +67,10 @@ test "comments, continued lines, CR LF and a byte-order mark change nothing" {
   expect parse(spread.replace("\n", "\r\n")) == parse("{start}\nrole link = blue 30, dark: blue 70")
 }
 
+test "a comment that ends with a lone CR doesn't swallow the next line" {
+  expect parse("{start} // ink\rpair text on page = 7") == parse("{start}\npair text on page = 7")
+}
+
 test "a mistake is reported with its line and column" {
   expect complaint("colour red = #f00") == "6:1: expected shades, color, let, themes, role or pair"
   expect complaint("shades 10") == "6:1: list the shades once, above the colors"
