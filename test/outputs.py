@@ -60,6 +60,20 @@ def swatch_colors(section):
     return colors
 
 
+def swatch_samples():
+    """Returns the roles and the colors of each theme's pairing samples."""
+
+    def color(numbers):
+        return "#" + bytes(map(int, numbers.split(","))).hex()
+
+    sample = r'rgb\(([^)]*)\)">\s*<span style="color: rgb\(([^)]*)\).*\s*<b>([\w-]+) on ([\w-]+)</b>'
+    page = (OUT / "swatches.html").read_text()
+    return {
+        theme: [(fg, bg, color(ink), color(paper)) for paper, ink, fg, bg in re.findall(sample, section)]
+        for theme, section in re.findall(r"<h2>([\w-]+)</h2>(.*?)</section>", page, re.S)
+    }
+
+
 def read_themes():
     """Returns each theme's colors, after checking that all five kinds of file give the same."""
     sheets = {path.stem: css_colors(path.read_text()) for path in OUT.glob("css/*.css")}
@@ -87,14 +101,18 @@ def check(design, formula, expected_themes, exit_code=0):
     text = Path(design).read_text()
     pairs = re.findall(r"^pair (.*) on (.*) = ([\d.]+)(.*)", text, re.M)
     assert pairs
+    samples = swatch_samples()
     for theme, colors in themes.items():
         assert list(colors) == re.findall(r"^role (\S+)", text, re.M)
+        declared = []
         for foregrounds, backgrounds, usual, exceptions in pairs:
             needed = float(dict(re.findall(r"([\w-]+): ([\d.]+)", exceptions)).get(theme, usual))
             for fg in foregrounds.split(", "):
                 for bg in backgrounds.split(", "):
                     assert formula(colors[fg], colors[bg]) >= needed, (theme, fg, bg)
-    return themes, run.stderr
+                    declared.append((fg, bg, colors[fg], colors[bg]))
+        assert samples[theme] == declared, theme
+    return themes, run
 
 
 def large_design():
@@ -119,6 +137,16 @@ def large_design():
     return "\n".join(lines)
 
 
+def tangled_design():
+    """Returns roles that sit on each other at random, which the usual effort isn't enough for."""
+    rng = random.Random(1)
+    lines = re.findall(r"^let .*", (EXAMPLES / "harbor.design").read_text(), re.M)
+    lines += ["color gray = #777", "themes only"]
+    lines += [f"role r{n} = gray {rng.randint(0, 100)}" for n in range(80)]
+    lines += ["pair r{} on r{} = 2".format(*rng.sample(range(80), 2)) for _ in range(240)]
+    return "\n".join(lines)
+
+
 # The two formulas above give the published values.
 assert round(wcag("#767676", "#ffffff"), 2) == 4.54
 assert (round(apca("#888888", "#ffffff"), 2), round(apca("#ffffff", "#888888"), 2)) == (63.06, 68.54)
@@ -128,9 +156,13 @@ assert all(colors["badge"] == "#ffcc00" for colors in themes.values())
 assert themes["high-contrast"]["page"] == "#ffffff"
 
 Path("large.design").write_text(large_design())
-_, complaint = check("large.design", wcag, ["dark", "light"], exit_code=1)
+complaint = check("large.design", wcag, ["dark", "light"], exit_code=1)[1].stderr
 assert complaint.startswith("broken: withheld") and "text-7" in complaint, complaint
 assert len(complaint) < 300, complaint
+
+Path("tangled.design").write_text(tangled_design())
+_, run = check("tangled.design", wcag, ["only"])
+assert "closer shades may exist" in run.stdout, run.stdout
 
 themes, _ = check(EXAMPLES / "apca.design", apca, ["dark", "light"])
 assert all(colors["button"] == "#7a3e9d" for colors in themes.values())
