@@ -92,11 +92,8 @@ fn Declarations.brief_for(self, theme: Str, supplied: Formula) -> Brief {
 
   pairings = @pairs.flat_map(pair => @pairings_for(pair, theme, roles))
 
-  // These two steps keep the proof short.
+  // This step keeps the proof short.
   prove every pair in @pairs { pair.is_kept_by(theme, roles, pairings) }
-  prove every pairing in pairings {
-    any pair in @pairs { pair.asks_for(theme, roles, pairing) }
-  }
 
   Brief { name: theme, formula: supplied, roles, pairings }
 }

@@ -72,10 +72,7 @@ pub fn apple_catalog(themes: [Theme]) -> List<File> {
   claim every file in result { is_in_catalog(file, themes) }
 
   var files: List<File> = [File { path: "{catalog}/Contents.json", contents: catalog_index }]
-  for done, made in themes {
-    invariant every earlier in themes[..done] { has_color_sets(files, earlier) }
-    invariant every file in files { is_in_catalog(file, themes) }
-
+  for made in themes {
     files.push(File {
       path: "{catalog}/{made.brief.name}/Contents.json",
       contents: namespace_index,

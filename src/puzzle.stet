@@ -71,11 +71,7 @@ pub fn Options.all(count: Int) -> Options {
   claim every option: Int { result.holds(option) == (0 <= option < count) }
 
   var options = Options {}
-  for option in 0..count {
-    invariant every other: Int { options.holds(other) == (0 <= other < option) }
-
-    options.add(option)
-  }
+  for option in 0..count { options.add(option) }
 
   options
 }

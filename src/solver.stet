@@ -166,10 +166,6 @@ fn Search.solve(edit self, roles: [Int], limit: Int) -> Answer? {
   bounds = groups.map(group => @lower_bound(group))
   var answer = Answer {}, still_to_pay = bounds.sum()
   for at, group in groups {
-    invariant @open == old @open and @trail == old @trail
-    invariant if (old self).was_cut_short() { @was_cut_short() }
-    invariant old @effort_to_give_up() - @effort_to_give_up() <= Search.spend_effort.calls.size
-
     if @is_too_dear(answer.cost + still_to_pay, limit) { return none }
     still_to_pay -= bounds[at]
     part = try @solve_group(group, limit - answer.cost - still_to_pay)
@@ -382,17 +378,11 @@ fn Search.propagate(edit self, changed: [Int]) -> Bool {
 
   var pending = copy changed
   while pending.pop() is some(role) {
-    invariant @leads_back_to(old self)
     invariant every picks: List<Int> {
       if is_live(picks, @links, old @open) { is_open(picks, @open) }
     }
 
     for at in 0..@links[role].size {
-      invariant @leads_back_to(old self)
-      invariant every picks: List<Int> {
-        if is_live(picks, @links, old @open) { is_open(picks, @open) }
-      }
-
       other = @links[role][at].other
       fitting = @links[role][at].fitting_any(@open[role])
       if fitting.has_all(@open[other]) { continue }
@@ -419,8 +409,8 @@ fn Search.undo(edit self, mark: Int) {
   claim @open == undone(old @open, old @trail, mark) and @trail == (old @trail)[..mark]
 
   while @trail.size > mark and @trail.pop() is some((role, options)) {
+    // Taking back one change leaves the rest of the trail leading to the same place.
     invariant undone(@open, @trail, mark) == undone(old @open, old @trail, mark)
-    invariant mark <= @trail.size and @trail.is_prefix_of(old @trail)
 
     @open[role] = options
   }

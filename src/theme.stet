@@ -155,12 +155,6 @@ fn Meter.rule_for(edit self, pairing: Pairing, options: [List<Option>], costs: [
   below = options[pairing.background]
   var rule = Rule.new(costs, pairing.foreground, pairing.background)
   for i, top in above {
-    invariant every a in 0..i {
-      every b in 0..below.size {
-        if @formula.reaches(above[a].color, below[b].color, pairing.needed) { rule.allows(a, b) }
-      }
-    }
-
     for j, bottom in below {
       invariant every a in 0..=i {
         every b in 0..below.size {
