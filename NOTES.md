@@ -20,11 +20,12 @@
 - A preferred tone needn't be on the scale, and the nearest shade then doesn't count as a move. A pinned tone needn't be either, and is used exactly.
 - Every role and every pair needs a value in every theme. A pairing that's declared twice has to meet both contrasts.
 - A role can't sit on itself, and a needed contrast can't be negative.
-- A contrast is compared with no tolerance, and a tie passes. It's shown cut to two places, never rounded up.
+- A contrast is compared with no tolerance, and a tie passes. It's shown rounded down to two places, even if it's negative.
 - Where the formula gives no finite number, those two colors don't meet the pairing.
 - A formula's expressions may nest about 500 deep.
 - The same design and effort always give the same files.
 - A withheld theme is reported on standard error and on the swatch page. Conflicts that share a pairing may come to light one run at a time.
-- A mistake in the design leaves the earlier files as they were.
+- A line of the design file ends with LF, CR LF or CR.
+- A mistake in the design leaves the earlier files as they were. After a disk error, they're either as they were or all new.
 - Edits to generated files are overwritten. Empty folders and .DS_Store files in color-themes are dropped.
 - The names color-themes and .color-themes.tmp in the output folder belong to the program. color-themes can't be a link.

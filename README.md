@@ -55,6 +55,24 @@ A very tangled design can take more searching than `--effort N` allows. The repo
 
 ## How sure it is
 
-- **Proved:** in a theme that's made, a pinned role has exactly its color, and every other role has a shade of its own scale. A color's hexadecimal text spells exactly its three channels.
-- **Checked on every run:** each pairing is measured again on the theme's final, rounded colors. It's proved that no theme can be made without passing that check.
-- **Only tested:** reading the design file, evaluating the formula and growing the scales. That a theme is withheld only when it has to be, that the right roles are named and that the shades are the closest, all against a search of every choice. That all the files agree, by reading them back with other parsers. That a crash or a second run never leaves a mix of old and new files, and that your own files are left alone.
+The proofs start once the file's statements have been read, and end at the text that's handed over to be saved. They say what a run gives if it finishes, not that it finishes.
+
+**Proved**
+- **Each theme is asked for just what was declared:** every role, every pairing of a list, and that theme's exception or else the usual value. `pin #…` is exactly the color that its digits spell, and `pin navy` is the house color. Splitting the file into statements, names and numbers is only tested.
+- **A pinned role has its color,** and every other role has a shade of its own scale. Growing the shades, including the one for `pin navy 40`, is only tested.
+- **The formula is evaluated correctly,** as a separate definition in src/formula_meaning.stet has it. Turning its text into steps, and so its precedence, is only tested.
+- **A theme is withheld for one of two reasons.** Either it names pairings of its own that no allowed colors can meet together, or the search has gone back on as many choices as `--effort` allows. A theme whose preferred shades already work, whichever way a tie goes, is never withheld. The wording of the report is only tested.
+- **The style sheets and app files agree.** Each theme that's made is in all of them, and they hold exactly its roles' names and colors, between fixed text. None of them has a withheld theme.
+- **So does the swatch page.** Under each such theme's name, every role has a tile in its color, and every pairing has a sample in its two colors. That the page shows nothing else that's wrong is only tested.
+- **Just those files are handed over to be saved,** to the only function that can write. What it does on the disk is only tested.
+
+**Checked on every run**
+- Each pairing is measured again on the theme's final, rounded colors. It's proved that no theme can be made without passing that check.
+
+**Only tested**
+- Reading design files, on random ones whose meaning is known beforehand, and formulas, against a plain model on random ones.
+- That the shades are the closest, and that a conflict names no innocent pairing, against a search of every choice.
+- That other programs would read the files as we mean them. The tests read them all back for random designs, and test/outputs.py does so with Python's parsers and its own WCAG and APCA formulas. No browser, Xcode or Android tool has opened them.
+- What the command reports and writes when its effort runs out.
+- That a crash, a disk error or a second run never leaves a mix of old and new files. A crash and an error are tried at each step, on disks that can swap two folders and on those that can't. On the second kind, a crash can leave no folder until the next run.
+- That your own files are left alone, even one that's added at any step of a run. Such a late one can still be lost if that same run also crashes or meets a disk error as it swaps the folders.
