@@ -58,7 +58,7 @@ A very tangled design can take more searching than `--effort N` allows. The repo
 The proofs start once the file's statements have been read, and end at the text that's handed over to be saved. They say what a run gives if it finishes, not that it finishes.
 
 **Proved**
-- **Each theme is asked for just what was declared:** every role, every pairing of a list, and that theme's exception or else the usual value. `pin #…` is exactly the color that its digits spell, and `pin navy` is the house color. Splitting the file into statements, names and numbers is only tested.
+- **Each theme is asked for just what was declared:** every role, every pairing of a list, and that theme's exception or else the usual value. A hexadecimal color is read as exactly what its digits spell, and `pin navy` is the house color. That the reader records each statement as it was written is only tested.
 - **A pinned role has its color,** and every other role has a shade of its own scale. Growing the shades, including the one for `pin navy 40`, is only tested.
 - **The formula is evaluated correctly,** as a separate definition in src/formula_meaning.stet has it. Turning its text into steps, and so its precedence, is only tested.
 - **A theme is withheld for one of two reasons.** Either it names pairings of its own that no allowed colors can meet together, or the search has gone back on as many choices as `--effort` allows. A theme whose preferred shades already work, whichever way a tie goes, is never withheld. The wording of the report is only tested.
