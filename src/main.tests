@@ -126,6 +126,49 @@ test "if it runs out after an answer, the theme is written with a warning" with 
   })
 }
 
+// Ten roles that get along, and a card on which a chip's three roles compete.
+const busy_page = """
+  themes only
+  role page = gray 95
+  role panel = gray 95
+  role menu = gray 95
+  role footer = gray 95
+  role text = blue
+  role title = blue
+  role note = blue
+  role hint = blue
+  role quote = blue
+  role code = blue
+  role card = gray 90
+  role chip = blue 90
+  role label = gray 10
+  role link = blue
+  pair text, title, note, hint, quote, code on page, panel, menu, footer = 3
+  pair text, title on card = 3
+  """
+
+test "a theme that can work is written, though many roles surround the tight spot" with scenarios {
+  with_tool(() => {
+    chip =
+      "pair label, link on chip = 4\npair link on label = 4\npair chip, label, link on card = 2"
+    write_file("busy", "{preamble}\n{busy_page}\n{chip}")
+    ended = run_command("busy out")
+    expect (ended.exit_code, ended.stderr) == (0, "")
+  })
+}
+
+test "and if that spot can't work, the roles around it aren't blamed" with scenarios {
+  with_tool(() => {
+    chip = "pair label, link on chip = 7\npair link on label = 3.5\npair chip on card = 1.1"
+    write_file("busy", "{preamble}\n{busy_page}\n{chip}")
+    needs = "label on chip needs 7; link on chip needs 7; link on label needs 3.5"
+    expect run_command("busy out") == CommandResult {
+      exit_code: 1,
+      stderr: "only: withheld\n  these can't all be met: {needs}\n",
+    }
+  })
+}
+
 test "a design that can't be read ends with 2" with scenarios {
   with_tool(() => {
     write_file("typo", "themes light\nrole page = grey")
