@@ -14,9 +14,9 @@ const exit_not_written: u8 = 3
 
 // Makes color themes in which every pairing of roles has the contrast that it needs.
 data Options {
-  design: cli.File,       // the colors, formula, themes, roles and pairings
-  folder: cli.File,       // where to put the folder color-themes, which each run replaces
-  effort: Size = 20_000,  // how many times a search may go back on a choice
+  design: cli.File,  // the colors, formula, themes, roles and pairings
+  folder: cli.File,  // where to put the folder color-themes, which each run replaces
+  effort: Size = theme.usual_effort,  // how many times a search may go back on a choice
 }
 
 Options is cli.Cli {

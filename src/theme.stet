@@ -8,6 +8,8 @@ import ./puzzle { Costs, Rule, is_answer, is_choice }
 import ./rgb { Rgb }
 import ./solver
 
+pub const usual_effort = 20_000
+
 // A color for each of a brief's roles. Every output is written from one of these.
 pub type Theme {
   pub readonly brief: Brief,

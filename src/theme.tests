@@ -1,4 +1,5 @@
 import colors
+import random
 import ./design_file
 import ./sample_designs { design_of, plenty, theme_of }
 import ./scale { Tone }
@@ -127,4 +128,39 @@ test "a theme is the closest that meets its pairings, and is withheld only if no
       and workable.has((least, made.colors))
     :withheld(_, found) => expect workable.is_empty() and not found.is_empty()
   }
+}
+
+// Returns a design of the usual shape, with texts on a few surfaces. Some are also on a card, with
+// a chip whose three or four roles all sit on each other.
+fn design_with_chip(seed: u64) -> List<Text> {
+  var rng = random.new(seed), lines: List<Text> = ["themes only"]
+  surfaces = List.filled_by(rng.between(4, 7), at => "surface-{at}")
+  for surface in surfaces { lines.push("role {surface} = gray {rng.between(85, 100)}") }
+  for at in 0..rng.between(6, 15) {
+    below = rng.sample(surfaces, rng.between(2, surfaces.size)).join(", ")
+    lines.push("role text-{at} = blue {rng.between(30, 70)}")
+    lines.push("pair text-{at} on {below} = {[3.0, 4.5][rng.below(2)]}")
+  }
+
+  lines.push("role card = gray {rng.between(85, 100)}")
+  for at in 0..rng.between(1, 3) { lines.push("pair text-{at} on card = 3") }
+
+  chip = List.filled_by(rng.between(3, 4), at => "chip-{at}")
+  for at, role in chip {
+    lines.push("role {role} = blue {rng.below(101)}")
+    for below in chip[..at] {
+      lines.push("pair {role} on {below} = {[1.5, 3.0, 4.0, 4.5, 7.0][rng.below(5)]}")
+    }
+  }
+
+  outer = rng.sample(chip, 1 + rng.below(chip.size)).join(", ")
+  lines + ["pair {outer} on card = {[1.1, 1.5, 2.0][rng.below(3)]}"]
+}
+
+test "the usual effort is enough to make such a theme, or to find the pairings at fault" (
+  seed: u64,
+) {
+  set_time_limit(120s)
+  brief = design_of(design_with_chip(seed).map(line => line[..])).briefs[0]
+  expect make(brief, usual_effort) is not :withheld(_, [:undecided(_)])
 }
