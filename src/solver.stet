@@ -3,7 +3,8 @@
 // This is branch and bound. After each choice it strikes out the options that no longer fit a
 // neighbor, and splits the roles into groups that can't affect each other. It chooses for the role
 // with the most neighbors first, so a real design falls apart into small groups once its few
-// backgrounds are settled.
+// backgrounds are settled. But a role that has been left with no workable option goes before those,
+// or a few roles that can't agree would be tried again for every choice of unrelated backgrounds.
 //
 // In general the puzzle is as hard as coloring a graph, so `effort` limits how many times the
 // search may go back on a choice.
@@ -90,6 +91,7 @@ type Search {
   links: List<List<Link>>,
   open: List<Options>,               // what's left for each role
   trail: List<(Int, Options)> = [],  // what `open` held before each change, to undo it
+  dead_ends: List<Int>,              // how often each role has been left with no workable option
   effort_left: Size,
   unfinished: Set<Int> = Set(),  // the roles of the groups that the effort didn't last for
 }
@@ -142,7 +144,8 @@ fn Search.new(costs: [Costs], rules: [Rule], goal: Goal, effort: Size) -> Search
     links[rule.second].push(Link { other: rule.first, fits: rule.backward })
   }
 
-  Search { goal, costs, links, open: costs.map(row => Options.all(row.size)), effort_left: effort }
+  open = costs.map(row => Options.all(row.size))
+  Search { goal, costs, links, open, dead_ends: List.filled(costs.size, 0), effort_left: effort }
 }
 
 // This and the next two return an answer that costs less than `limit`.
@@ -192,10 +195,11 @@ fn Search.solve_group(edit self, group: [Int], limit: Int) -> Answer? {
     return Answer { picks, cost: group.sum(role => @least_cost(role)) }
   }
 
-  role = @busiest(group)
+  role = @hardest(group)
   mark = @trail.size
   var best: Answer? = none
   ranked = @ranked_options(role, group)
+  if ranked.is_empty() { @dead_ends[role] += 1 }
   for attempt, (bound, option) in ranked {
     invariant @open == old @open and @trail == old @trail
     invariant if (old self).was_cut_short() { @was_cut_short() }
@@ -349,10 +353,12 @@ fn Search.groups(self, roles: [Int]) -> List<List<Int>> {
   groups
 }
 
-// Returns the role with the most rules that can still break, and then with the fewest options.
-fn Search.busiest(self, group: [Int]) -> Int {
-  group.max_by(role => (@links[role].count(link => @can_break(role, link)), -@open[role].count()))
-    else panic("a group isn't empty")
+// Returns the role with the most dead ends, then the most rules that can still break, and then the
+// fewest options.
+fn Search.hardest(self, group: [Int]) -> Int {
+  group.max_by(role => {
+    (@dead_ends[role], @links[role].count(link => @can_break(role, link)), -@open[role].count())
+  }) else panic("a group isn't empty")
 }
 
 // Returns false if this choice leaves some role with no option.
