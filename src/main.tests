@@ -1,7 +1,8 @@
 // These tests run the real main on a simulated machine.
 import sim
 import server/scenarios {
-  CommandResult, check_all_or_nothing, check_concurrent, read_file, run_command, write_file,
+  CommandResult, check_all_or_nothing, check_concurrent, read_file, run_command, start_command,
+  write_file,
 }
 import ./sample_designs { preamble }
 
@@ -40,6 +41,15 @@ test "a withheld theme names its roles, and the exit code is 1" with scenarios {
       stdout: "light: 2 roles, 1 pairing met\n  link is blue 15, moved from 41\n",
       stderr: "dark: withheld\n  link on page needs 15, but the most that it can have is 12.63\n",
     }
+  })
+}
+
+test "it's named even if nobody reads the rest of the report" with scenarios {
+  with_tool(() => {
+    tool = start_command("strict out")
+    tool.close_output()
+    expect tool.wait_for_exit(1m) == 141
+    expect tool.stderr().contains("dark: withheld\n  link on page needs 15")
   })
 }
 
