@@ -63,6 +63,11 @@ fn main() -> u8 {
 }
 
 fn print_report(verdicts: [Verdict]) {
+  // Standard output may fail or end the program, so each withheld theme has its message by then.
+  spec withheld_count = verdicts.count(verdict => verdict is :withheld(_, _))
+  claim io.print_error.calls.size == withheld_count
+  claim before io.with_stdout(_) { io.print_error.calls.size == withheld_count }
+
   for verdict in verdicts {
     match verdict {
       :made(made) => io.with_stdout(add => add(report.made(made)))
