@@ -24,7 +24,7 @@
 - Where the formula gives no finite number, those two colors don't meet the pairing.
 - A formula's expressions may nest about 500 deep.
 - The same design and effort always give the same files.
-- A withheld theme is reported on standard error and on the swatch page. Conflicts that share a pairing may come to light one run at a time.
+- A withheld theme is reported on standard error, before anything is written, and on the swatch page. Conflicts that share a pairing may come to light one run at a time.
 - A line of the design file ends with LF, CR LF or CR.
 - A mistake in the design leaves the earlier files as they were. After a disk error, they're either as they were or all new.
 - Edits to generated files are overwritten. Empty folders and .DS_Store files in color-themes are dropped.

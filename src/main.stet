@@ -37,6 +37,15 @@ claim before output_folder.replace_in(_, files) {
 
 claim never uses files except [files.read, output_folder.replace_in]
 
+// The disk or standard output may fail, so each withheld theme is reported before either is used.
+claim before output_folder.replace_in(_, _) {
+  any outputs.files_for(_, verdicts) returned _ {
+    io.print_error.calls.size == verdicts.count(verdict => verdict is :withheld(_, _))
+  }
+}
+
+claim before io.with_stdout(_) { output_folder.replace_in returned _ }
+
 fn main() -> u8 {
   options = cli.read<Options>("rolecolors") catch e { return cli.report(e) }
   text = io.read_text(options.design.path()) catch e { return complain(exit_bad_design, "{e}") }
@@ -46,6 +55,7 @@ fn main() -> u8 {
   }
 
   verdicts = given.briefs.map(brief => theme.make(brief, options.effort))
+  report_withheld(verdicts)
   files = outputs.files_for(given.scales, verdicts)
   output_folder.replace_in(options.folder.path(), files) catch e {
     return complain(exit_not_written, match e {
@@ -55,25 +65,29 @@ fn main() -> u8 {
     })
   }
 
-  print_report(verdicts) catch e {
+  report_made(verdicts) catch e {
     return complain(exit_not_written, "the report was lost: {e}")
   }
 
   if verdicts.all(verdict => verdict is :made(_)) { 0 } else { exit_withheld }
 }
 
-fn print_report(verdicts: [Verdict]) {
-  // Standard output may fail or end the program, so each withheld theme has its message by then.
-  spec withheld_count = verdicts.count(verdict => verdict is :withheld(_, _))
-  claim io.print_error.calls.size == withheld_count
-  claim before io.with_stdout(_) { io.print_error.calls.size == withheld_count }
+fn report_withheld(verdicts: [Verdict]) {
+  claim io.print_error.calls.size == verdicts.count(verdict => verdict is :withheld(_, _))
 
   for verdict in verdicts {
-    match verdict {
-      :made(made) => io.with_stdout(add => add(report.made(made)))
-      :withheld(brief, troubles) => io.print_error(report.withheld(brief, troubles).trim_end())
+    if verdict is :withheld(brief, troubles) {
+      io.print_error(report.withheld(brief, troubles).trim_end())
     }
   }
+}
+
+fn report_made(verdicts: [Verdict]) {
+  io.with_stdout(add => {
+    for verdict in verdicts {
+      if verdict is :made(made) { add(report.made(made)) }
+    }
+  })
 }
 
 fn complain(exit_code: u8, message: Str) -> u8 {

@@ -53,6 +53,14 @@ test "it's named even if nobody reads the rest of the report" with scenarios {
   })
 }
 
+test "and even if the files can't be written" with scenarios {
+  with_tool(() => {
+    write_file("out", "not a folder")
+    ended = run_command("strict out")
+    expect ended.exit_code == 3 and ended.stderr.starts_with("dark: withheld\n")
+  })
+}
+
 // Five grays, whose channels are 0, 59, 119, 185 and 255.
 const few_grays = """
   let contrast = abs(fg.g - bg.g)
