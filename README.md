@@ -39,7 +39,7 @@ Declare each thing above where it's used. An indented line continues the one bef
 
 ## What it writes
 
-`rolecolors DESIGN FOLDER` replaces FOLDER/color-themes as a whole, and refuses to if you've added a file there.
+`rolecolors DESIGN FOLDER` replaces FOLDER/color-themes as a whole, and refuses to if you've added a file there. One that's added during a run can end up in FOLDER/.color-themes.tmp. Runs then stop, and say where it is, until you move it.
 
 | File | The role button-label is |
 |-|-|
@@ -75,4 +75,4 @@ The proofs start once the file's statements have been read, and end at the text 
 - That other programs would read the files as we mean them. The tests read them all back for random designs, and test/outputs.py does so with Python's parsers and its own WCAG and APCA formulas. No browser, Xcode or Android tool has opened them.
 - What the command reports and writes when its effort runs out.
 - That a crash, a disk error or a second run never leaves a mix of old and new files. A crash and an error are tried at each step, on disks that can swap two folders and on those that can't. On the second kind, a crash can leave no folder until the next run.
-- That your own files are left alone, even one that's added at any step of a run. Such a late one can still be lost if that same run also crashes or meets a disk error as it swaps the folders.
+- That your own files are kept, even one that's added at any step of a run which then crashes or meets a disk error.

@@ -19,6 +19,9 @@ fn write_sheet() -> u8 {
 const operation_limit = 250
 const change_limit = 60
 
+// An operation that comes after the run has first looked for other people's files.
+const while_writing = 21
+
 type Operation = Int where 1 <= it <= operation_limit
 type Passing = Int where 0 <= it <= change_limit
 
@@ -102,8 +105,19 @@ test "and so they are if the disk stops working just after" with scenarios {
   })
 }
 
-test "or if it has any fault at any later step" (can_swap: Bool, operation: Operation, fault: Fault)
-    with scenarios {
+test "or if they come during the writing, and the power fails at any step" with scenarios {
+  set_time_limit(120s)
+  scenarios.run(write_sheet, autostart: false, () => {
+    fault = Fault.power_cut(each(0..=change_limit), each(0, 1))
+    _ = run_with_added_files(each(true, false), while_writing, fault)
+  })
+}
+
+test "or whenever they're added, with any fault at any later step" (
+  can_swap: Bool,
+  operation: Operation,
+  fault: Fault,
+) with scenarios {
   set_time_limit(120s)
   scenarios.run(write_sheet, autostart: false, () => {
     _ = run_with_added_files(can_swap, operation, fault)

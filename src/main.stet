@@ -61,6 +61,8 @@ fn main() -> u8 {
     return complain(exit_not_written, match e {
       output_folder.ForeignFile(foreign) =>
         "nothing was written, since it would destroy {foreign.path}: move that file first"
+      output_folder.StrandedFile(stranded) =>
+        "a file that was added during a run is now {stranded.path}: move it, and run this again"
       io.Error(reason) => "couldn't finish writing: {reason}"
     })
   }

@@ -265,6 +265,19 @@ test "nor is one that's added while a run is under way" with scenarios {
   })
 }
 
+test "one that a crash left in the scratch folder is named, and not removed" with scenarios {
+  with_tool(() => {
+    path = "out/.color-themes.tmp/new/notes.txt"
+    write_file(path, "mine")
+    expect run_command("good out") == CommandResult {
+      exit_code: 3,
+      stderr: "rolecolors: a file that was added during a run is now {path}: move it, and run this again\n",
+    }
+
+    expect read_file(path) == "mine"
+  })
+}
+
 test "files beside the folder, and the Finder's in it, don't stop a run" with scenarios {
   with_tool(() => {
     _ = run_command("good out")

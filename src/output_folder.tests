@@ -71,6 +71,18 @@ test "a power cut leaves the old files or the new ones, or none if the disk can'
   expect_next_run_to_finish()
 }
 
+test "a folder that a power cut left set aside is put back, even if the next run can't write" {
+  Fs.supports_swaps = false
+  replace_in("out", earlier)
+  Disk.power_loss_after = each(0..=change_limit)
+  replace_in("out", later) catch _ {}
+  Disk.restart(0)
+
+  Fs.max_file_size = 0
+  expect replace_in("out", later) fails io.Error { reason: :too_large, .. }
+  expect [earlier, later].has(installed())
+}
+
 test "a file that has the folder's name is left alone" {
   Fs.files["out/color-themes"] = copy "mine".bytes
   expect replace_in("out", later) fails io.Error { .. }
