@@ -22,6 +22,27 @@ pub data ForeignFile { path: Text }
 pub data StrandedFile { path: Text }
 
 pub fn replace_in(parent_path: Path, files: [File]) {
+  // Apart from the draft and the manifest, a file is removed only if it was found to be disposable.
+  claim before io.Folder.remove_tree(_, path, _) { path == draft }
+  claim before io.Folder.remove(_, path, _) {
+    path == manifest or last is_disposable(path: path) returned true
+  }
+
+  claim never uses files except [
+    files.read,
+    io.Folder.open_or_create,
+    io.Folder.lock,
+    io.Folder.make_folders,
+    io.Folder.save,
+    io.Folder.sync,
+    io.Folder.sync_tree,
+    io.Folder.rename,
+    io.Folder.swap,
+    io.Folder.remove,
+    io.Folder.remove_tree,
+    io.Folder.remove_folder_if_empty,
+  ]
+
   parent = io.Folder.open_or_create(parent_path)
   _lock = parent.lock()
   clear_scratch(parent)  // An earlier run may have been cut short.
