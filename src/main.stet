@@ -35,6 +35,18 @@ claim before output_folder.replace_in(_, files) {
   }
 }
 
+// Those verdicts are the search's own, so the command can't withhold a theme by itself.
+claim before outputs.files_for(_, verdicts) {
+  every verdict in verdicts {
+    any theme.make(_, _) returned found { identical(found, verdict) }
+  }
+}
+
+// The search is given the effort that was asked for.
+claim before theme.make(_, effort) {
+  any cli.read<Options>(_, _, _, _, _) returned options { effort == options.effort }
+}
+
 claim never uses files except [files.read, output_folder.replace_in]
 
 // The disk or standard output may fail, so each withheld theme is reported before either is used.
