@@ -5,6 +5,9 @@
 - **What does "close" mean when roles compete?** We minimize the sum of the squared distances, in tones, from the preferred shades. So two roles move a little rather than one a lot, and a background may move too unless it's pinned.
 - **Which apps?** Android and Apple's platforms.
 - **What becomes of the files from an earlier run, when their theme is now withheld?** They're removed, since they may break the pairings that are declared now.
+- **May a crash leave no folder for a while?** On a disk that can't swap two folders, such as a network drive, it can, until the next run puts the old one back. The alternative is to refuse such disks.
+- **Should color-themes keep permissions that we set on it?** Each run makes it anew, with the usual ones.
+- **Is a usual value that no theme uses a mistake?** It's allowed, so `light: 7, dark: 4,5` with a decimal comma asks for 4 in dark, and nothing warns of it.
 
 ## Rules that must always hold
 1. In a theme that's written, every pairing has the contrast that we asked for, measured on the very colors in the files.
@@ -24,8 +27,8 @@
 - Where the formula gives no finite number, those two colors don't meet the pairing.
 - A formula's expressions may nest about 500 deep.
 - The same design and effort always give the same files.
-- A withheld theme is reported on standard error, before anything is written, and on the swatch page. Conflicts that share a pairing may come to light one run at a time.
+- A withheld theme is reported on standard error, before anything is written, and on the swatch page. Conflicts that share a pairing may come to light one run at a time. If the effort runs out, the report can name more roles or pairings than are at fault.
 - A line of the design file ends with LF, CR LF or CR.
-- A mistake in the design leaves the earlier files as they were. After a disk error, they're either as they were or all new.
+- A mistake in the design leaves the earlier files as they were. After a disk error, they're either as they were or all new, unless a disk that can't swap also fails to put them back.
 - Edits to generated files are overwritten. Empty folders and .DS_Store files in color-themes are dropped.
-- The names color-themes and .color-themes.tmp in the output folder belong to the program. color-themes can't be a link.
+- The names color-themes and .color-themes.tmp in the output folder belong to the program. Neither can be a link.

@@ -61,10 +61,10 @@ The proofs start once the file's statements have been read, and end at the text 
 - **Each theme is asked for just what was declared:** every role, every pairing of a list, and that theme's exception or else the usual value. A hexadecimal color is read as exactly what its digits spell, and `pin navy` is the house color. That the reader records each statement as it was written is only tested.
 - **A pinned role has its color,** and every other role has a shade of its own scale. Growing the shades, including the one for `pin navy 40`, is only tested.
 - **The formula is evaluated correctly,** as a separate definition in src/formula_meaning.stet has it. Turning its text into steps, and so its precedence, is only tested.
-- **A theme is withheld for one of two reasons.** Either it names pairings of its own that no allowed colors can meet together, or the search has gone back on as many choices as `--effort` allows. A theme whose preferred shades already work, whichever way a tie goes, is never withheld. The wording of the report is only tested.
+- **A theme is withheld for one of two reasons.** Either it names pairings of its own that no allowed colors can meet together, or the search has gone back on as many choices as `--effort` allows. A theme whose preferred shades already work, whichever way a tie goes, is never withheld. The command prints one message for each withheld theme before it writes anything. Their wording, the roles that are named once the effort is spent, and the exit code are only tested.
 - **The style sheets and app files agree.** Each theme that's made is in all of them, and they hold exactly its roles' names and colors, between fixed text. None of them has a withheld theme.
-- **So does the swatch page.** Under each such theme's name, every role has a tile in its color, and every pairing has a sample in its two colors. That the page shows nothing else that's wrong is only tested.
-- **Just those files are handed over to be saved,** to the only function that can write. What it does on the disk is only tested.
+- **So does the swatch page.** Somewhere after each such theme's heading, every role has a tile in its color, and every pairing has a sample in its two colors. That these come before the next heading, and that the page shows nothing else that's wrong, is only tested.
+- **Just those files are handed over to be saved,** to the only function that can write. That removes no tree but its own draft, and no other file but its list of generated files and those that it has checked against that list. The check itself, and all else that it does on the disk, is only tested.
 
 **Checked on every run**
 - Each pairing is measured again on the theme's final, rounded colors. It's proved that no theme can be made without passing that check.
@@ -73,6 +73,6 @@ The proofs start once the file's statements have been read, and end at the text 
 - Reading design files, on random ones whose meaning is known beforehand, and formulas, against a plain model on random ones.
 - That the shades are the closest, and that a conflict names no innocent pairing, against a search of every choice.
 - That other programs would read the files as we mean them. The tests read them all back for random designs, and test/outputs.py does so with Python's parsers and its own WCAG and APCA formulas. No browser, Xcode or Android tool has opened them.
-- What the command reports and writes when its effort runs out.
+- That the usual effort is enough to decide a design of texts on surfaces with one tight group of roles, and what the command reports and writes when its effort runs out.
 - That a crash, a disk error or a second run never leaves a mix of old and new files. A crash and an error are tried at each step, on disks that can swap two folders and on those that can't. On the second kind, a crash can leave no folder until the next run.
 - That your own files are kept, even one that's added at any step of a run which then crashes or meets a disk error.

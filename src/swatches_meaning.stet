@@ -5,7 +5,8 @@ pub spec fn is_shown(made: Theme, html: [u8]) -> Bool {
   any section: Text { html.contains(section) and is_section(section, made) }
 }
 
-// Under the theme's name, each role has a tile in its color, and each pairing a sample in its two.
+// After the theme's name, each role has a tile in its color, and each pairing a sample in its two.
+// This doesn't say where the section ends.
 spec fn is_section(html: [u8], made: Theme) -> Bool {
   html.starts_with("<section>\n<h2>{made.brief.name}</h2>")
     and (every at, role in made.brief.roles {
