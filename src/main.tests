@@ -226,6 +226,46 @@ test "a mistake in the design leaves the earlier files alone" with scenarios {
   })
 }
 
+// In dark, the text has a contrast of 4.24. The pair is on line 11.
+fn dim_design(needs: Str) -> Text {
+  """
+    {preamble}
+    themes light, dark
+    role page = pin #ffffff, dark: pin #000000
+    role text = pin #000000, dark: pin #707070
+    pair text on page = {needs}
+    """
+}
+
+test "a decimal comma is a mistake, and doesn't lower a contrast" with scenarios {
+  with_tool(() => {
+    _ = run_command("good out")
+    earlier = read_file("out/color-themes/themes.css") else panic("the first run wrote nothing")
+    write_file("comma", dim_design("light: 7, dark: 4,5"))
+    expect run_command("comma out") == CommandResult {
+      exit_code: 2,
+      stderr: "rolecolors: line 11, column 39: write the contrast with a decimal point, not a comma\n",
+    }
+
+    expect read_file("out/color-themes/themes.css") == earlier
+  })
+}
+
+test "a decimal point is read, and a comma before a theme's name needs no space" with scenarios {
+  with_tool(() => {
+    write_file("point", dim_design("light: 7, dark: 4.5"))
+    expect run_command("point out") == CommandResult {
+      exit_code: 1,
+      stdout: "light: 2 roles, 1 pairing met\n",
+      stderr: "dark: withheld\n  text on page needs 4.5, but the most that it can have is 4.24\n",
+    }
+
+    write_file("tight", dim_design("21,light: 7,dark: 4"))
+    expect run_command("tight out")
+      == CommandResult { stdout: "light: 2 roles, 1 pairing met\ndark: 2 roles, 1 pairing met\n" }
+  })
+}
+
 test "someone else's file is never destroyed" with scenarios {
   path = each("out/color-themes/notes.txt", "out/color-themes/css/extra.css")
   has_run_before = each(false, true)
