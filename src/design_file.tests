@@ -10,6 +10,9 @@ const start = """
   role text = blue
   """
 
+const usual_first = "expected a theme's name and a colon, since the usual value comes first"
+const use_point = "write the contrast with a decimal point, not a comma"
+
 // Describes the mistake in lines that come after the five of `start`.
 fn complaint(lines: Str) -> Text { complaint_about_file("{start}\n{lines}") }
 
@@ -94,6 +97,67 @@ test "a mistake is reported with its line and column" {
   expect complaint("pair text on page = {each("nan", "-3", "1e999", "")}")
     == "6:21: expected a contrast such as 4.5"
   expect complaint("let x =\n  1 + y") == "7:7: y isn't defined above"
+}
+
+test "any contrast of any design is refused if it has a decimal comma" (seed: u64) {
+  text = random_design(seed).text
+
+  // A sample's only numbers with a fraction are its contrasts.
+  for at, byte in text.bytes {
+    if byte == '.' and text[at - 1].is_digit() {
+      expect complaint_about_file("{text[..at]},{text[at + 1..]}") != "accepted"
+    }
+  }
+}
+
+test "only the first value may lack a theme's name, however the values are spaced" {
+  (head, value) = each(
+    ("pair text on page", "4"),
+    ("pair text on page", "4.5"),
+    ("role a", "blue"),
+    ("role a", "blue 40"),
+    ("role a", "pin #111"),
+  )
+  labels = [each("", "light: "), each("", "dark: "), each("", "print:")]
+  separator = each(",", ", ", " ,", " , ", ",\n  ", "\n\t,", ", // 1,2\n\n  ")
+
+  var text = "{start.replace("light, dark", "light, dark, print")}\n{head} = {labels[0]}{value}"
+  var first_mistake: Text? = none
+  for label in labels[1..] {
+    text.add(separator)
+    if label.is_empty() and first_mistake is none {
+      place = scan.position(text, text.size)
+      advice = if head.starts_with("pair") and separator == "," { use_point } else { usual_first }
+      first_mistake = "{place.line}:{place.column}: {advice}"
+    }
+
+    text.add("{label}{value}")
+  }
+
+  expect complaint_about_file(text) == (first_mistake else "accepted")
+}
+
+test "a decimal point is advised just where a contrast has a comma between two digits" {
+  pair = "pair text on page"
+  expect complaint("{pair} = 4,5") == "6:23: {use_point}"
+  expect complaint("{pair} = 7, dark: 4,5") == "6:32: {use_point}"
+  expect complaint("{pair} = dark: 4,5, light: 7") == "6:29: {use_point}"
+  expect complaint("{pair} = dark: 7, 4,5") == "6:30: {use_point}"
+  expect complaint("{pair} = 4,5 dark: 7") == "6:23: {use_point}"
+  expect complaint("{pair} = 4,5:1") == "6:23: {use_point}"
+  expect complaint("{pair} = dark: 7, 4.5 // not 4,5") == "6:30: {usual_first}"
+  expect complaint("{pair} = dark: 7, 3,light: 4") == "6:30: {usual_first}"
+  expect complaint("{pair} = dark: 4,\n  7") == "7:3: {usual_first}"
+  expect complaint("{pair} = dark: 4,.5") == "6:29: {usual_first}"
+  expect complaint("{pair} = 4,") == "6:23: {usual_first}"
+  expect complaint("{pair} = ,5") == "6:21: expected a contrast such as 4.5"
+  expect complaint("role a = dark: blue 4,5") == "6:23: {usual_first}"
+  expect complaint("role card = dark: pin #111111, pin #eeeeee") == "6:32: {usual_first}"
+}
+
+test "a comma between digits still separates shades, and a formula's arguments" {
+  expect parse("shades 10,90\n{start}\nlet x = max(4,5)")
+    == parse("shades 10, 90\n{start}\nlet x = max(4, 5)")
 }
 
 test "a design needs themes, roles and a formula" {
