@@ -7,7 +7,6 @@
 - **What becomes of the files from an earlier run, when their theme is now withheld?** They're removed, since they may break the pairings that are declared now.
 - **May a crash leave no folder for a while?** On a disk that can't swap two folders, such as a network drive, it can, until the next run puts the old one back. The alternative is to refuse such disks.
 - **Should color-themes keep permissions that we set on it?** Each run makes it anew, with the usual ones.
-- **Is a usual value that no theme uses a mistake?** It's allowed, so `light: 7, dark: 4,5` with a decimal comma asks for 4 in dark, and nothing warns of it.
 
 ## Rules that must always hold
 1. In a theme that's written, every pairing has the contrast that we asked for, measured on the very colors in the files.
@@ -16,12 +15,14 @@
 4. A theme that can't work is left out of every file, and we're told which roles are at fault. The other themes are still written.
 5. A role gets a shade of its own color, and doesn't leave the shade that we prefer without need.
 6. A run never destroys a file that we put there ourselves.
+7. A needed contrast that we write with a decimal comma is always refused, and never read as some other number.
 
 ## Other rules
 - A tone is CIE lightness. A house color takes the place of the whole tone nearest its own, but only pure black and white take 0 and 100.
 - Colors are written #rgb or #rrggbb, and are opaque.
 - A preferred tone needn't be on the scale, and the nearest shade then doesn't count as a move. A pinned tone needn't be either, and is used exactly.
 - Every role and every pair needs a value in every theme. A pairing that's declared twice has to meet both contrasts.
+- A value with no theme's name that follows another value is reported at its own line and column, which for `4,5` are the 5's. The message says that the usual value comes first or, if a pair has a comma directly between two digits there, to write a decimal point.
 - A role can't sit on itself, and a needed contrast can't be negative.
 - A contrast is compared with no tolerance, and a tie passes. It's shown rounded down to two places, even if it's negative.
 - Where the formula gives no finite number, those two colors don't meet the pairing.

@@ -30,7 +30,9 @@ Then open out/color-themes/swatches.html.
     pair button on page = 3
     pair button-label on button = 4.5, high-contrast: 7
 
-Declare each thing above where it's used. An indented line continues the one before. Names of colors, themes and roles have lower-case letters, digits and hyphens. After `=`, a role or a pair has its usual value and any exceptions for themes.
+Declare each thing above where it's used. An indented line continues the one before. Names of colors, themes and roles have lower-case letters, digits and hyphens.
+
+After `=`, a role or a pair has its usual value first, and then any exceptions for themes, as in `4.5, dark: 7`. If every theme has an exception, the usual value may stay or be left out. Numbers take a decimal point. A comma always separates values, so a needed contrast of `4,5` is refused, and `max(4,5)` in a formula is 5.
 
 - **Shades** are named by tone, from 0 (black) to 100 (white). A scale has every fifth tone, 98, and the house color itself. For others, put a line such as `shades 10, 30, 50, 70, 90` above the colors.
 - **A role** prefers a shade (`navy 40`) or the house color (`navy`), and may get any shade of that scale. One that's pinned (`pin #ffffff`, `pin navy`, `pin navy 40`) never moves.
@@ -71,6 +73,7 @@ The proofs start once the file's statements have been read, and end at the text 
 
 **Only tested**
 - Reading design files, on random ones whose meaning is known beforehand, and formulas, against a plain model on random ones.
+- That a contrast with a decimal comma is refused, and so is a usual value that doesn't come first.
 - That the shades are the closest, and that a conflict names no innocent pairing, against a search of every choice.
 - That other programs would read the files as we mean them. The tests read them all back for random designs, and test/outputs.py does so with Python's parsers and its own WCAG and APCA formulas. No browser, Xcode or Android tool has opened them.
 - That the usual effort is enough to decide a design of texts on surfaces with one tight group of roles, and what the command reports and writes when its effort runs out.

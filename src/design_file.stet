@@ -151,7 +151,11 @@ fn Draft.read_pair(edit self, edit input: Scanner) {
     }
   }
 
-  needs = @read_for_each_theme(edit input, read_contrast)
+  needs = @read_for_each_theme(edit input, read_contrast) catch e {
+    if not is_beside_decimal_comma(input.text, e.offset) { fail e }
+    fail input.error_at(e.offset, "write the contrast with a decimal point, not a comma")
+  }
+
   @declared.pairs.push(Pair {
     foregrounds: foregrounds.map(word => word.text),
     backgrounds: backgrounds.map(word => word.text),
@@ -159,7 +163,15 @@ fn Draft.read_pair(edit self, edit input: Scanner) {
   })
 }
 
-// Reads `= usual, theme: exception, …`, which has to give every theme a value.
+// Says whether the word at `start` touches a comma that's directly between two digits.
+fn is_beside_decimal_comma(text: Str, start: Size) -> Bool {
+  [start - 1, text.skip(start, word_characters)].any(at => {
+    text.bytes.slice(at - 1, at + 2) is some(['0'..='9', ',', '0'..='9'])
+  })
+}
+
+// Reads `= usual, theme: exception, …`, which has to give every theme a value. The usual value can
+// only come first, so that the 5 in `dark: 4,5` can't pass for one.
 fn Draft.read_for_each_theme<T: Copy + Owned>(
   self,
   edit input: Scanner,
@@ -176,8 +188,11 @@ fn Draft.read_for_each_theme<T: Copy + Owned>(
       input = ahead
       exceptions[label.text] = read_value(edit input)
     } else {
-      if usual is not none {
-        fail label.error(input, "expected a theme's name and a colon")
+      if usual is not none or not exceptions.is_empty() {
+        fail label.error(
+          input,
+          "expected a theme's name and a colon, since the usual value comes first",
+        )
       }
 
       usual = read_value(edit input)

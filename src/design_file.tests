@@ -26,7 +26,7 @@ fn complaint_about_file(text: Str) -> Text {
 }
 
 test "a role has a usual wish, and exceptions for themes" {
-  read = parse("{start}\nrole link = dark: pin blue, blue 30\nrole mark = pin blue 0")
+  read = parse("{start}\nrole link = blue 30, dark: pin blue\nrole mark = pin blue 0")
   [blue] = read.scales else panic("expected one scale")
   [light, dark] = read.briefs else panic("expected two themes")
   expect (light.name, dark.name) == ("light", "dark")
@@ -86,7 +86,7 @@ test "a mistake is reported with its line and column" {
   expect complaint("role a = #f00") == "6:10: write pin before an exact color"
   expect complaint("role a = blue 101") == "6:15: expected a tone from 0 to 100"
   expect complaint("role a = blue 5 dark: blue") == "6:17: expected the end of the statement"
-  expect complaint("role a = blue, blue") == "6:16: expected a theme's name and a colon"
+  expect complaint("role a = blue, blue") == "6:16: {usual_first}"
   expect complaint("role a = dark: blue") == "6:20: light has no value"
   expect complaint("role a = dark: blue, dark: blue") == "6:22: dark already has a value"
   expect complaint("role a = blue,\n\n  drak: blue") == "8:3: no theme named drak is declared above"

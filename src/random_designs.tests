@@ -94,7 +94,7 @@ fn random_pair(edit rng: Rng, roles: [Text], edit themes: List<ThemePlan>) -> Te
   "pair {listed(edit rng, foregrounds)} on {listed(edit rng, backgrounds)} = {written}"
 }
 
-// Returns a usual value and exceptions in any order, and the value that each theme then has.
+// Returns a usual value followed by exceptions in any order, and the value that each theme has.
 fn for_each_theme<T: Copy + Owned>(
   edit rng: Rng,
   themes: [ThemePlan],
@@ -112,8 +112,8 @@ fn for_each_theme<T: Copy + Owned>(
     }
   }
 
-  if parts.size < themes.size or rng.below(2) == 0 { parts.push(usual_text) }
   rng.shuffle(edit parts)
+  if parts.size < themes.size or rng.below(2) == 0 { parts.insert(0, usual_text) }
   (listed(edit rng, parts), values)
 }
 
