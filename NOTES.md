@@ -1,12 +1,7 @@
 # Notes
 
 ## Open questions about the spec
-- **Who supplies the formula?** We take it that the team does, as arithmetic in the design file. None is built in.
-- **What does "close" mean when roles compete?** We minimize the sum of the squared distances, in tones, from the preferred shades. So two roles move a little rather than one a lot, and a background may move too unless it's pinned.
-- **Which apps?** Android and Apple's platforms.
-- **What becomes of the files from an earlier run, when their theme is now withheld?** They're removed, since they may break the pairings that are declared now.
-- **May a crash leave no folder for a while?** On a disk that can't swap two folders, such as a network drive, it can, until the next run puts the old one back. The alternative is to refuse such disks.
-- **Should color-themes keep permissions that we set on it?** Each run makes it anew, with the usual ones.
+None.
 
 ## Rules that must always hold
 1. In a theme that's written, every pairing has the contrast that we asked for, measured on the very colors in the files.
@@ -18,6 +13,8 @@
 7. A needed contrast that we write with a decimal comma is always refused, and never read as some other number.
 
 ## Other rules
+- No formula is built in, so a design without one is a mistake.
+- The closest shades are those with the least sum of squared distances, in tones, from the preferred ones. So two roles move a little rather than one a lot, and a background may move too unless it's pinned.
 - A tone is CIE lightness. A house color takes the place of the whole tone nearest its own, but only pure black and white take 0 and 100.
 - Colors are written #rgb or #rrggbb, and are opaque.
 - A preferred tone needn't be on the scale, and the nearest shade then doesn't count as a move. A pinned tone needn't be either, and is used exactly.
@@ -29,7 +26,9 @@
 - A formula's expressions may nest about 500 deep.
 - The same design and effort always give the same files.
 - A withheld theme is reported on standard error, before anything is written, and on the swatch page. Conflicts that share a pairing may come to light one run at a time. If the effort runs out, the report can name more roles or pairings than are at fault.
+- A withheld theme's files from an earlier run are removed, since they may break the pairings that are declared now.
 - A line of the design file ends with LF, CR LF or CR.
 - A mistake in the design leaves the earlier files as they were. After a disk error, they're either as they were or all new, unless a disk that can't swap also fails to put them back.
+- A disk that can't swap two folders, such as a network drive, is allowed. A crash there can leave no color-themes, until the next run puts the old one back.
 - Edits to generated files are overwritten. Empty folders and .DS_Store files in color-themes are dropped.
 - The names color-themes and .color-themes.tmp in the output folder belong to the program. Neither can be a link.

@@ -43,6 +43,8 @@ After `=`, a role or a pair has its usual value first, and then any exceptions f
 
 `rolecolors DESIGN FOLDER` replaces FOLDER/color-themes as a whole, and refuses to if you've added a file there. One that's added during a run can end up in FOLDER/.color-themes.tmp. Runs then stop, and say where it is, until you move it.
 
+Each run makes color-themes anew, with the usual permissions. So set your own on FOLDER, the folder above it.
+
 | File | The role button-label is |
 |-|-|
 | css/THEME.css | `--color-button-label`, on `:root` |
