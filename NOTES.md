@@ -11,6 +11,9 @@ None.
 5. A role gets a shade of its own color, and doesn't leave the shade that we prefer without need.
 6. A run never destroys a file that we put there ourselves.
 7. A needed contrast that we write with a decimal comma is always refused, and never read as some other number.
+8. In a theme that's written, every gap is met on the very colors in the files.
+9. No gap costs a pairing its contrast, changes a pinned color, or takes a role off its own scale.
+10. A design without gaps gives the same files and report as it did before there were gaps.
 
 ## Other rules
 - No formula is built in, so a design without one is a mistake.
@@ -18,14 +21,16 @@ None.
 - A tone is CIE lightness. A house color takes the place of the whole tone nearest its own, but only pure black and white take 0 and 100.
 - Colors are written #rgb or #rrggbb, and are opaque.
 - A preferred tone needn't be on the scale, and the nearest shade then doesn't count as a move. A pinned tone needn't be either, and is used exactly.
-- Every role and every pair needs a value in every theme. A pairing that's declared twice has to meet both contrasts.
+- Every role, pair and gap needs a value in every theme. A pairing that's declared twice has to meet both contrasts.
 - A value with no theme's name that follows another value is reported at its own line and column, which for `4,5` are the 5's. The message says that the usual value comes first or, if a pair has a comma directly between two digits there, to write a decimal point.
 - A role can't sit on itself, and a needed contrast can't be negative.
 - A contrast is compared with no tolerance, and a tie passes. It's shown rounded down to two places, even if it's negative.
 - Where the formula gives no finite number, those two colors don't meet the pairing.
+- What a gap has is counted in its own direction, and either way for `apart`. "At most" is the most that the two roles' pins and scales allow, whatever else is asked of them.
+- A theme's gaps are listed in the order declared. One with no gaps has no heading for them on the swatch page.
 - A formula's expressions may nest about 500 deep.
 - The same design and effort always give the same files.
-- A withheld theme is reported on standard error, before anything is written, and on the swatch page. Conflicts that share a pairing may come to light one run at a time. If the effort runs out, the report can name more roles or pairings than are at fault.
+- A withheld theme is reported on standard error, before anything is written, and on the swatch page. Conflicts that share a pairing or a gap may come to light one run at a time. If the effort runs out, the report can name more roles, pairings or gaps than are at fault.
 - A withheld theme's files from an earlier run are removed, since they may break the pairings that are declared now.
 - A line of the design file ends with LF, CR LF or CR.
 - A mistake in the design leaves the earlier files as they were. After a disk error, they're either as they were or all new, unless a disk that can't swap also fails to put them back.
