@@ -95,7 +95,7 @@ fn Declarations.brief_for(self, theme: Str, supplied: Formula) -> Brief {
   // This step keeps the proof short.
   prove every pair in @pairs { pair.is_kept_by(theme, roles, pairings) }
 
-  Brief { name: theme, formula: supplied, roles, pairings }
+  Brief { name: theme, formula: supplied, roles, pairings, gaps: [] }
 }
 
 fn Declarations.pairings_for(self, pair: Pair, theme: Str, roles: [Role]) -> List<Pairing> {

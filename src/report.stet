@@ -1,5 +1,5 @@
 // Puts what became of each theme into words, for the terminal and the swatch page.
-import ./design { Brief, Pairing }
+import ./design { Brief, Demand, Pairing }
 import ./scale { Shade }
 import ./theme { Theme, Trouble }
 
@@ -7,7 +7,14 @@ import ./theme { Theme, Trouble }
 pub fn made(made_theme: Theme) -> Text {
   brief = made_theme.brief
   roles = brief.roles.size.with_noun("role", "roles")
-  var text = "{brief.name}: {roles}, {brief.pairings.size.with_noun("pairing", "pairings")} met\n"
+  pairings = brief.pairings.size.with_noun("pairing", "pairings")
+  and_gaps = if brief.gaps.is_empty() {
+    ""
+  } else {
+    " and {brief.gaps.size.with_noun("gap", "gaps")}"
+  }
+
+  var text = "{brief.name}: {roles}, {pairings}{and_gaps} met\n"
   for at, role in brief.roles {
     if has_moved(made_theme, at) { text.add("  {role.name} is {origin(made_theme, at)}\n") }
   }
@@ -49,10 +56,12 @@ fn chosen_tone(made_theme: Theme, role: Int, shades: [Shade]) -> Int {
 pub fn trouble(brief: Brief, found: Trouble) -> Text {
   match found {
     :out_of_reach(pairing, some(best)) =>
-      "{need(brief, pairing)}, but the most that it can have is {contrast(best)}"
-    :out_of_reach(pairing, none) => "{need(brief, pairing)}, but the formula gives no number for it"
-    :conflict(pairings) =>
-      "these can't all be met: {pairings.map(pairing => need(brief, pairing)).join("; ")}"
+      "{need(brief, :pairing(pairing))}, but the most that it can have is {contrast(best)}"
+    :out_of_reach(pairing, none) =>
+      "{need(brief, :pairing(pairing))}, but the formula gives no number for it"
+    :too_narrow(gap, widest) => "{need(brief, :gap(gap))}, but can be at most {widest}"
+    :conflict(demands) =>
+      "these can't all be met: {demands.map(demand => need(brief, demand)).join("; ")}"
     :undecided(roles) => {
       names = roles.map(role => brief.roles[role].name).join(", ")
       "no shades were found for {names}: a higher --effort searches longer"
@@ -60,8 +69,14 @@ pub fn trouble(brief: Brief, found: Trouble) -> Text {
   }
 }
 
-fn need(brief: Brief, pairing: Pairing) -> Text {
-  "{pairing_name(brief, pairing)} needs {pairing.needed.without_exponent()}"
+fn need(brief: Brief, demand: Demand) -> Text {
+  match demand {
+    :pairing(pairing) => "{pairing_name(brief, pairing)} needs {pairing.needed.without_exponent()}"
+    :gap(gap) => {
+      (role, other) = (brief.roles[gap.role].name, brief.roles[gap.other].name)
+      "{role} must be {gap.needed} {gap.direction.wording} {other}"
+    }
+  }
 }
 
 pub fn pairing_name(brief: Brief, pairing: Pairing) -> Text {

@@ -18,6 +18,7 @@ fn expect_even_scale(house: Rgb) {
   for found in shades {
     measured = lightness(Light.of(found.color).luminance())
     expect measured > previous
+    expect tone_of(found.color) == found.tone
     expect measured.is_near(F64(found.tone), if found.color == house { 1.0 } else { 0.3 })
     previous = measured
   }
@@ -39,6 +40,12 @@ test "so do the scales of colors on the edges of sRGB" {
 test "grays match the CIE's lightness" {
   expect grow(rgb.black, [10, 50, 90]).map(found => found.color.hex())
     == ["#000000", "#1b1b1b", "#777777", "#e2e2e2"]
+}
+
+test "any color has a whole tone, and only black and white are at the ends" {
+  expect ["#000", "#000001", "#0f62fe", "#f7f7f7", "#fefefe", "#fff"].map(
+    text => tone_of(color(text))
+  ) == [0, 1, 47, 97, 99, 100]
 }
 
 test "a scale has each tone once and in order, with the house color's among them" {

@@ -2,10 +2,11 @@
 part theme_meaning, theme_proofs
 
 import ./conflicts
-import ./design { Brief, Pairing, Wish }
+import ./design { Brief, Demand, Gap, Pairing, Wish }
 import ./formula { Formula }
 import ./puzzle { Costs, Rule, is_answer, is_choice }
 import ./rgb { Rgb }
+import ./scale { tone_of }
 import ./solver
 
 pub const usual_effort = 20_000
@@ -21,6 +22,9 @@ pub type Theme {
   claim every pairing in @brief.pairings {
     @brief.formula.reaches(@colors[pairing.foreground], @colors[pairing.background], pairing.needed)
   }
+  // Every gap is met, and so two roles with a gap between them never end up as one color.
+  claim every gap in @brief.gaps { is_wide_enough(gap, @colors[gap.role], @colors[gap.other]) }
+  claim every gap in @brief.gaps { @colors[gap.role] != @colors[gap.other] }
   // A pinned role has its color, and any other has a shade of its own scale.
   claim every at, role in @brief.roles { grants(role.wish, @colors[at]) }
 
@@ -35,14 +39,15 @@ pub spec fn Verdict.is_about(self, brief: Brief) -> Bool {
 
 pub type Trouble =
   | out_of_reach(Pairing, best: F64?)  // `best` is none if the formula never gives a number
-  | conflict(List<Pairing>)            // each can be met, but not all at once
+  | too_narrow(Gap, widest: Int)       // this gap can't be met even alone
+  | conflict(List<Demand>)             // each can be met, but not all at once
   | undecided(roles: List<Int>)        // the effort ran out before any answer was found
 
 pub fn make(brief: Brief, effort: Size) -> Verdict {
-  // The theme answers to the whole brief, with no pairing or pin left out.
+  // The theme answers to the whole brief, with no pairing, gap or pin left out.
   claim if result is :made(made) { identical(made.brief, brief) }
 
-  // A theme is withheld only if the pairings that are named can't be met, or the effort is spent.
+  // A theme is withheld only if the demands that are named can't be met, or the effort is spent.
   claim if result is :withheld(named, troubles) {
     identical(named, brief)
       and not troubles.is_empty()
@@ -60,7 +65,8 @@ pub fn make(brief: Brief, effort: Size) -> Verdict {
 
   // allow(slow-guard): a scale is short, and this runs once for each role.
   costs: List<Costs> = options.map(row => row.map(option => option.cost))
-  rules = rules_for(brief, options, costs)
+  demands = brief.demands()
+  rules = rules_for(demands, brief.formula, options, costs)
   spec favorites = options.map(_ => 0)
   prove if needs_no_moves(brief) {
     is_answer(favorites, costs, rules) and solver.are_cheapest(favorites)
@@ -74,31 +80,52 @@ pub fn make(brief: Brief, effort: Size) -> Verdict {
     :undecided(roles) => :withheld(brief, [:undecided(roles)])
     :impossible => {
       found = conflicts.find(costs, rules, effort)
-      prove every conflict in found {
-        are_at_fault(brief, conflict.map(at => brief.pairings[at]))
-      } by {
-        conflict_is_at_fault(brief, options, costs, rules, conflict)
+      prove every conflict in found { are_at_fault(brief, conflict.map(at => demands[at])) } by {
+        conflict_is_at_fault(brief, demands, options, costs, rules, conflict)
       }
 
-      :withheld(
-        brief,
-        found.map(conflict => trouble(brief, conflict.map(at => brief.pairings[at]))),
-      )
+      :withheld(brief, found.map(conflict => trouble(brief, conflict.map(at => demands[at]))))
     }
   }
 }
 
-fn rules_for(brief: Brief, options: [List<Option>], costs: [Costs]) -> List<Rule> {
-  claim result.size == brief.pairings.size
-  claim every at, rule in result { stands_for(rule, brief.pairings[at], brief.formula, options) }
+fn rules_for(
+  demands: [Demand],
+  formula: Formula,
+  options: [List<Option>],
+  costs: [Costs],
+) -> List<Rule> {
+  claim result.size == demands.size
+  claim every at, rule in result { stands_for(rule, demands[at], formula, options) }
 
-  var meter = Meter { formula: brief.formula }, rules = List<Rule>()
-  for pairing in brief.pairings { rules.push(meter.rule_for(pairing, options, costs)) }
+  var meter = Meter { formula }, rules = List<Rule>()
+  for demand in demands {
+    rules.push(match demand {
+      :pairing(pairing) => meter.rule_for(pairing, options, costs)
+      :gap(gap) => rule_for_gap(gap, options, costs)
+    })
+  }
+
   rules
 }
 
-// Turns the solver's picks into colors, and measures those again. So the contrasts don't depend on
-// the solver or the meter being right.
+fn rule_for_gap(gap: Gap, options: [List<Option>], costs: [Costs]) -> Rule {
+  claim stands_for_gap(result, gap, options)
+
+  own_tones = options[gap.role].map(option => tone_of(option.color))
+  other_tones = options[gap.other].map(option => tone_of(option.color))
+  var rule = Rule.new(costs, gap.role, gap.other)
+  for i, own in own_tones {
+    for j, other in other_tones {
+      if gap.direction.distance(own, other) >= gap.needed { rule.allow(i, j) }
+    }
+  }
+
+  rule
+}
+
+// Turns the solver's picks into colors, and measures those again. So the contrasts and the gaps
+// don't depend on the solver or the meter being right.
 fn checked(brief: Brief, picks: [Int], is_closest: Bool) -> Theme {
   claim identical(result.brief, brief)
 
@@ -109,6 +136,12 @@ fn checked(brief: Brief, picks: [Int], is_closest: Bool) -> Theme {
     contrast = brief.formula.contrast(colors[pairing.foreground], colors[pairing.background])
     if not (contrast is some(found) and found >= pairing.needed) {
       panic("the solver missed a pairing")
+    }
+  }
+
+  for gap in brief.gaps {
+    if gap.measure(colors[gap.role], colors[gap.other]) < gap.needed {
+      panic("the solver missed a gap")
     }
   }
 
@@ -132,16 +165,31 @@ fn options_for(wish: Wish) -> List<Option> {
   }
 }
 
-fn trouble(brief: Brief, pairings: [Pairing]) -> Trouble {
-  claim if are_at_fault(brief, pairings) { is_fair(brief, result) }
+fn trouble(brief: Brief, blamed: [Demand]) -> Trouble {
+  claim if are_at_fault(brief, blamed) { is_fair(brief, result) }
 
-  [pairing] = pairings else return :conflict(copy pairings)
+  match blamed {
+    [:pairing(pairing)] => :out_of_reach(pairing, best_contrast(brief, pairing))
+    [:gap(gap)] => :too_narrow(gap, widest(brief, gap))
+    else => :conflict(copy blamed)
+  }
+}
+
+fn best_contrast(brief: Brief, pairing: Pairing) -> F64? {
   backgrounds = options_for(brief.roles[pairing.background].wish)
   contrasts = options_for(brief.roles[pairing.foreground].wish).flat_map(above => {
     backgrounds.filter_map(below => brief.formula.contrast(above.color, below.color))
   })
 
-  :out_of_reach(pairing, contrasts.max())
+  contrasts.max()
+}
+
+fn widest(brief: Brief, gap: Gap) -> Int {
+  others = options_for(brief.roles[gap.other].wish)
+  widths = options_for(brief.roles[gap.role].wish)
+    .flat_map(own => { others.map(other => gap.measure(own.color, other.color)) })
+
+  widths.max() else panic("every role has an option")
 }
 
 // Remembers the formula's answers, since many pairings draw on the same two scales.
@@ -151,7 +199,7 @@ type Meter { formula: read Formula, known: Map<(Rgb, Rgb), F64?> = Map() }
   }
 
 fn Meter.rule_for(edit self, pairing: Pairing, options: [List<Option>], costs: [Costs]) -> Rule {
-  claim stands_for(result, pairing, @formula, options)
+  claim stands_for_pairing(result, pairing, @formula, options)
 
   above = options[pairing.foreground]
   below = options[pairing.background]

@@ -1,5 +1,6 @@
 import colors
 import random
+import ./design { Direction, Width }
 import ./design_file
 import ./sample_designs { design_of, plenty, theme_of }
 import ./scale { Tone }
@@ -50,8 +51,8 @@ test "a conflict holds only the pairings that cause it" {
   ])
   expect found is [
     :conflict([
-      Pairing { foreground: 3, background: 0, .. },
-      Pairing { foreground: 3, background: 1, .. },
+      :pairing(Pairing { foreground: 3, background: 0, .. }),
+      :pairing(Pairing { foreground: 3, background: 1, .. }),
     ]),
   ]
 }
@@ -77,6 +78,53 @@ test "a formula that gives no number meets no pairing" {
     pair text on page = 0
     """).briefs[0]
   expect make(brief, plenty) is :withheld(_, [:out_of_reach(_, none)])
+}
+
+// Makes a theme in which the second role has a gap from the first.
+fn with_gap(lines: [Str], needed: Width, direction: Direction) -> Verdict {
+  brief = design_of(["themes only"] + lines).briefs[0]
+  make(Brief { ..brief, gaps: [Gap { role: 1, other: 0, needed, direction }] }, plenty)
+}
+
+fn tones_in(verdict: Verdict) -> List<Tone> {
+  :made(made) = verdict else panic("it was withheld")
+  made.colors.map(tone_of)
+}
+
+test "a role moves just far enough for a gap, and a tie passes" {
+  roles = ["role button = pin gray 50", "role hover = blue 45"]
+  expect tones_in(with_gap(roles, 5, :darker)) == [50, 45]
+  expect tones_in(with_gap(roles, 6, :darker)) == [50, 41]
+  expect tones_in(with_gap(roles, 5, :lighter)) == [50, 55]
+  expect tones_in(with_gap(roles, 10, :apart)) == [50, 40]
+}
+
+test "both roles of a gap may move, even to the ends of their scales" {
+  roles = ["role button = gray 50", "role hover = blue 50"]
+  expect tones_in(with_gap(roles, 10, :darker)) == [55, 45]
+  expect tones_in(with_gap(roles, 100, :lighter)) == [0, 100]
+}
+
+test "a gap that can't be met alone has the most that it could be, with its sign" {
+  pins = ["role page = pin #fefefe", "role card = pin #f7f7f7"]
+  expect with_gap(pins, 3, each(:darker, :apart)) is :withheld(_, [:too_narrow(_, 2)])
+  expect with_gap(pins, 1, :lighter) is :withheld(_, [:too_narrow(_, -2)])
+
+  roles = ["role page = pin gray 30", "role card = blue"]
+  expect with_gap(roles, 80, :darker) is :withheld(_, [:too_narrow(_, 30)])
+  expect with_gap(roles, 80, each(:lighter, :apart)) is :withheld(_, [:too_narrow(_, 70)])
+}
+
+test "a gap doesn't cost a pairing its contrast" {
+  lines = [
+    "role text = pin gray 20",
+    "role hint = gray 60",
+    "role page = pin #fff",
+    "pair text, hint on page = 7",
+  ]
+  expect tones_in(with_gap(lines, 20, :apart)) == [20, 0, 100]
+  expect with_gap(lines, 20, :lighter)
+    is :withheld(_, [:conflict([:pairing(Pairing { foreground: 1, .. }), :gap(_)])])
 }
 
 // The model: WCAG 2 written out by hand, and a search of every choice of shades for three roles.

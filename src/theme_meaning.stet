@@ -8,14 +8,37 @@ spec fn grants(wish: Wish, color: Rgb) -> Bool {
   }
 }
 
-spec fn meets(brief: Brief, pairing: Pairing, colors: [Rgb]) -> Bool {
-  pairing.foreground < colors.size
-    and pairing.background < colors.size
-    and brief.formula.reaches(
-      colors[pairing.foreground],
-      colors[pairing.background],
-      pairing.needed,
-    )
+spec fn meets(brief: Brief, demand: Demand, colors: [Rgb]) -> Bool {
+  match demand {
+    :pairing(pairing) => pairing.foreground < colors.size
+      and pairing.background < colors.size
+      and brief.formula.reaches(
+        colors[pairing.foreground],
+        colors[pairing.background],
+        pairing.needed,
+      )
+    :gap(gap) => gap.role < colors.size
+      and gap.other < colors.size
+      and is_wide_enough(gap, colors[gap.role], colors[gap.other])
+  }
+}
+
+// Keep this apart from `Gap.measure`, which it checks.
+spec fn is_wide_enough(gap: Gap, own: Rgb, other: Rgb) -> Bool {
+  is_below = tone_of(own) <= tone_of(other) - gap.needed
+  is_above = tone_of(own) >= tone_of(other) + gap.needed
+  match gap.direction {
+    :darker => is_below
+    :lighter => is_above
+    :apart => is_below or is_above
+  }
+}
+
+spec fn asks_for(brief: Brief, demand: Demand) -> Bool {
+  match demand {
+    :pairing(one) => any pairing in brief.pairings { identical(pairing, one) }
+    :gap(one) => brief.gaps.has(one)
+  }
 }
 
 spec fn grants_all(brief: Brief, colors: [Rgb]) -> Bool {
@@ -23,23 +46,21 @@ spec fn grants_all(brief: Brief, colors: [Rgb]) -> Bool {
     and every at, role in brief.roles { grants(role.wish, colors[at]) }
 }
 
-// Says that these are some of the brief's pairings, and that no colors which its roles may have
-// would meet them all.
-spec fn are_at_fault(brief: Brief, blamed: [Pairing]) -> Bool {
-  (every one in blamed {
-    any pairing in brief.pairings { identical(pairing, one) }
-  })
-    and every colors: List<Rgb> {
-      if grants_all(brief, colors) {
-        any one in blamed { not meets(brief, one, colors) }
-      }
+// Says that these are some of the brief's pairings and gaps, and that no colors which its roles may
+// have would meet them all.
+spec fn are_at_fault(brief: Brief, blamed: [Demand]) -> Bool {
+  (every one in blamed { asks_for(brief, one) }) and every colors: List<Rgb> {
+    if grants_all(brief, colors) {
+      any one in blamed { not meets(brief, one, colors) }
     }
+  }
 }
 
 spec fn is_fair(brief: Brief, found: Trouble) -> Bool {
   match found {
-    :out_of_reach(pairing, _) => are_at_fault(brief, [pairing])
-    :conflict(pairings) => are_at_fault(brief, pairings)
+    :out_of_reach(pairing, _) => are_at_fault(brief, [Demand.pairing(pairing)])
+    :too_narrow(gap, _) => are_at_fault(brief, [Demand.gap(gap)])
+    :conflict(demands) => are_at_fault(brief, demands)
     :undecided(_) => false
   }
 }
@@ -55,9 +76,9 @@ spec fn is_preferred(wish: Wish, color: Rgb) -> Bool {
   }
 }
 
-// Says that every pairing is met by the preferred colors, whichever way a tie goes.
+// Says that every pairing and gap is met by the preferred colors, whichever way a tie goes.
 spec fn needs_no_moves(brief: Brief) -> Bool {
-  every pairing in brief.pairings {
+  (every pairing in brief.pairings {
     every above: Rgb {
       every below: Rgb {
         if is_preferred(brief.roles[pairing.foreground].wish, above)
@@ -66,5 +87,15 @@ spec fn needs_no_moves(brief: Brief) -> Bool {
         }
       }
     }
-  }
+  })
+    and every gap in brief.gaps {
+      every own: Rgb {
+        every other: Rgb {
+          if is_preferred(brief.roles[gap.role].wish, own)
+              and is_preferred(brief.roles[gap.other].wish, other) {
+            is_wide_enough(gap, own, other)
+          }
+        }
+      }
+    }
 }
