@@ -1,5 +1,5 @@
 // What a design file says, statement by statement, and how that becomes a brief for each theme.
-import ./design { Brief, Design, Pairing, Role, Scale, Wish }
+import ./design { Brief, Design, Direction, Gap, Pairing, Role, Scale, Width, Wish }
 import ./formula { Formula }
 import ./rgb { Rgb }
 import ./scale { Tone }
@@ -9,6 +9,7 @@ pub data Declarations {
   themes: Set<Text> = Set(),
   roles: Map<Text, PerTheme<Request>> = Map(),
   pairs: List<Pair> = [],
+  gaps: List<GapStatement> = [],
 }
 
 // = usual, theme: exception, …
@@ -22,6 +23,13 @@ pub type Request =
 // pair text, link on page, card = …
 pub data Pair { foregrounds: List<Text>, backgrounds: List<Text>, needs: PerTheme<F64> }
 
+// gap hover, pressed from button = …
+pub data GapStatement { roles: List<Text>, others: List<Text>, spacings: PerTheme<Spacing> }
+
+pub type Spacing =
+  | at_least(Width, Direction)  // 5 darker
+  | free                        // none
+
 // Says that a brief asks for all that's declared for its theme, and nothing else.
 pub spec fn Declarations.are_kept_by(self, brief: Brief) -> Bool {
   brief.roles.size == @roles.size
@@ -31,8 +39,12 @@ pub spec fn Declarations.are_kept_by(self, brief: Brief) -> Bool {
         and request.is_kept_by(role.wish)
     })
     and (every pair in @pairs { pair.is_kept_by(brief.name, brief.roles, brief.pairings) })
-    and every pairing in brief.pairings {
+    and (every pairing in brief.pairings {
       any pair in @pairs { pair.asks_for(brief.name, brief.roles, pairing) }
+    })
+    and (every stated in @gaps { stated.is_kept_by(brief.name, brief.roles, brief.gaps) })
+    and every gap in brief.gaps {
+      any stated in @gaps { stated.asks_for(brief.name, brief.roles, gap) }
     }
 }
 
@@ -75,6 +87,31 @@ spec fn is_between(pairing: Pairing, roles: [Role], above: Str, below: Str) -> B
   roles.get(pairing.foreground)?.name == above and roles.get(pairing.background)?.name == below
 }
 
+// Says that each of the roles has its gap from each of the others, unless the theme has `none`.
+spec fn GapStatement.is_kept_by(self, theme: Str, roles: [Role], gaps: [Gap]) -> Bool {
+  @spacings.stated_for(theme) is some(:free) or every role in @roles {
+    every other in @others {
+      any gap in gaps {
+        separates(gap, roles, role, other) and @has_spacing_of(theme, gap)
+      }
+    }
+  }
+}
+
+spec fn GapStatement.asks_for(self, theme: Str, roles: [Role], gap: Gap) -> Bool {
+  @has_spacing_of(theme, gap) and any role in @roles {
+    any other in @others { separates(gap, roles, role, other) }
+  }
+}
+
+spec fn GapStatement.has_spacing_of(self, theme: Str, gap: Gap) -> Bool {
+  @spacings.stated_for(theme) == Spacing.at_least(gap.needed, gap.direction)
+}
+
+spec fn separates(gap: Gap, roles: [Role], role: Str, other: Str) -> Bool {
+  roles.get(gap.role)?.name == role and roles.get(gap.other)?.name == other
+}
+
 pub fn Declarations.design(self, supplied: Formula) -> Design {
   claim result.briefs.map(brief => brief.name) == @themes.keys()
   claim every brief in result.briefs { @are_kept_by(brief) and identical(brief.formula, supplied) }
@@ -95,7 +132,8 @@ fn Declarations.brief_for(self, theme: Str, supplied: Formula) -> Brief {
   // This step keeps the proof short.
   prove every pair in @pairs { pair.is_kept_by(theme, roles, pairings) }
 
-  Brief { name: theme, formula: supplied, roles, pairings, gaps: [] }
+  gaps = @gaps.flat_map(stated => @gaps_for(stated, theme, roles))
+  Brief { name: theme, formula: supplied, roles, pairings, gaps }
 }
 
 fn Declarations.pairings_for(self, pair: Pair, theme: Str, roles: [Role]) -> List<Pairing> {
@@ -107,6 +145,18 @@ fn Declarations.pairings_for(self, pair: Pair, theme: Str, roles: [Role]) -> Lis
   needed = pair.needs.value_for(theme)
   pair.foregrounds.flat_map(above => pair.backgrounds.map(below => {
     Pairing { foreground: @position(above), background: @position(below), needed }
+  }))
+}
+
+fn Declarations.gaps_for(self, stated: GapStatement, theme: Str, roles: [Role]) -> List<Gap> {
+  proved require roles.size == @roles.size
+    and every at, role in roles { role.name == @roles.key_at(at) }
+  claim stated.is_kept_by(theme, roles, result)
+  claim every gap in result { stated.asks_for(theme, roles, gap) }
+
+  :at_least(needed, direction) = stated.spacings.value_for(theme) else return []
+  stated.roles.flat_map(role => stated.others.map(other => {
+    Gap { role: @position(role), other: @position(other), needed, direction }
   }))
 }
 
@@ -128,5 +178,5 @@ fn Request.wish(self) -> Wish {
 fn Declarations.position(self, role: Str) -> Size {
   claim result < @roles.size and @roles.key_at(result) == role
 
-  @roles.position(role) else panic("a file that pairs an unknown role is refused")
+  @roles.position(role) else panic("a file that names an unknown role is refused")
 }

@@ -1,7 +1,7 @@
 // Reads a design file, whose format README.md describes.
 import scan { Scanner }
-import ./declarations { Declarations, Pair, PerTheme, Request }
-import ./design { Design, Scale, is_name }
+import ./declarations { Declarations, GapStatement, Pair, PerTheme, Request, Spacing }
+import ./design { Design, Direction, Scale, Width, is_name }
 import ./formula { Definitions }
 import ./rgb { Rgb }
 import ./scale { Tone }
@@ -90,7 +90,8 @@ fn Draft.read_statement(edit self, edit input: Scanner) {
       @read_role(edit input)
     }
     "pair" => @read_pair(edit input)
-    else => fail keyword.error(input, "expected shades, color, let, themes, role or pair")
+    "gap" => @read_gap(edit input)
+    else => fail keyword.error(input, "expected shades, color, let, themes, role, pair or gap")
   }
 
   if input.skip_to_token() is not none { fail input.error("expected the end of the statement") }
@@ -139,28 +140,45 @@ fn Draft.read_request(self, edit input: Scanner) -> Request {
 
 // pair text, link on page, card = 4.5, high-contrast: 7
 fn Draft.read_pair(edit self, edit input: Scanner) {
-  foregrounds = read_list(edit input, read_name)
-  if not input.eat_keyword("on", word_characters) { fail input.error("expected on") }
-  backgrounds = read_list(edit input, read_name)
-
-  for above in foregrounds {
-    if not @declared.roles.has(above.text) { fail above.unknown(input, "role") }
-    for below in backgrounds {
-      if not @declared.roles.has(below.text) { fail below.unknown(input, "role") }
-      if above.text == below.text { fail below.error(input, "{below.text} can't sit on itself") }
-    }
-  }
-
+  (foregrounds, backgrounds) = @read_sides(edit input, "sit", "on")
   needs = @read_for_each_theme(edit input, read_contrast) catch e {
     if not is_beside_decimal_comma(input.text, e.offset) { fail e }
     fail input.error_at(e.offset, "write the contrast with a decimal point, not a comma")
   }
 
-  @declared.pairs.push(Pair {
-    foregrounds: foregrounds.map(word => word.text),
-    backgrounds: backgrounds.map(word => word.text),
-    needs,
-  })
+  @declared.pairs.push(Pair { foregrounds, backgrounds, needs })
+}
+
+// gap hover, pressed from button = 5 darker, dark: 5 lighter, high-contrast: none
+fn Draft.read_gap(edit self, edit input: Scanner) {
+  (roles, others) = @read_sides(edit input, "differ", "from")
+  spacings = @read_for_each_theme(edit input, read_spacing)
+  @declared.gaps.push(GapStatement { roles, others, spacings })
+}
+
+// Reads two lists of roles with `keyword` between them. `verb` is for the message about a role
+// that's in both.
+fn Draft.read_sides(
+  self,
+  edit input: Scanner,
+  verb: Str,
+  keyword: Str,
+) -> (List<Text>, List<Text>) {
+  lefts = read_list(edit input, read_name)
+  if not input.eat_keyword(keyword, word_characters) { fail input.error("expected {keyword}") }
+  rights = read_list(edit input, read_name)
+
+  for left in lefts {
+    if not @declared.roles.has(left.text) { fail left.unknown(input, "role") }
+    for right in rights {
+      if not @declared.roles.has(right.text) { fail right.unknown(input, "role") }
+      if left.text == right.text {
+        fail right.error(input, "{right.text} can't {verb} {keyword} itself")
+      }
+    }
+  }
+
+  (lefts.map(word => word.text), rights.map(word => word.text))
 }
 
 // Says whether the word at `start` touches a comma that's directly between two digits.
@@ -267,6 +285,27 @@ fn read_tone(edit input: Scanner) -> Tone {
 fn read_contrast(edit input: Scanner) -> F64 {
   word = read_word(edit input)
   formula.parse_number(word.text) else fail word.error(input, "expected a contrast such as 4.5")
+}
+
+// One of: 5 darker, 5 lighter, 5 apart, none
+fn read_spacing(edit input: Scanner) -> Spacing {
+  if input.eat_keyword("none", word_characters) { return :free }
+  width = read_width(edit input)
+  word = read_word(edit input)
+  direction =
+    Direction.from_name(word.text) else fail word.error(input, "expected darker, lighter or apart")
+  :at_least(width, direction)
+}
+
+fn read_width(edit input: Scanner) -> Width {
+  word = read_word(edit input)
+  if word.text.parse_digits(10) is some(number)
+      and Width.of(number) is some(width)
+      and not is_beside_decimal_comma(input.text, word.start) {
+    return width
+  }
+
+  fail word.error(input, "expected a whole number from 1 to 100, or none")
 }
 
 // Reads one or more items with commas between them.

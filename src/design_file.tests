@@ -1,5 +1,5 @@
 import tasks
-import ./design { Role }
+import ./design { Gap, Role }
 import ./random_designs { Need, ThemePlan, random_design }
 
 const start = """
@@ -45,6 +45,30 @@ test "a pair statement pairs each foreground with each background" {
   expect read.briefs[1].pairings.all(pairing => pairing.needed == 4.5)
 }
 
+test "a gap statement keeps each left role from each right one, where it isn't none" {
+  read = parse(
+    "{start}\nrole a = blue\nrole b = blue\ngap a, b from\n  page, text = 5 darker, dark: none"
+  )
+  expect read.briefs[0].gaps.map(gap => (gap.role, gap.other)) == [(2, 0), (2, 1), (3, 0), (3, 1)]
+  expect read.briefs[0].gaps.all(gap => gap.needed == 5 and gap.direction == :darker)
+  expect read.briefs[1].gaps.is_empty()
+}
+
+test "the words of a gap can still be names" {
+  word = each("gap", "from", "darker", "lighter", "apart", "none")
+  read = parse("""
+    let contrast = 1
+    color {word} = #777
+    themes {word}, plain
+    role {word} = {word}
+    role a = {word} 10
+    gap {word} from a = none, {word}: 1 lighter
+    gap a from {word} = {word}: none, plain: 100 apart
+    """)
+  expect read.briefs[0].gaps == [Gap { role: 0, other: 1, needed: 1, direction: :lighter }]
+  expect read.briefs[1].gaps == [Gap { role: 1, other: 0, needed: 100, direction: :apart }]
+}
+
 test "each theme gets just the wishes and pairings that the file gives it" (seed: u64) {
   sample = random_design(seed)
   briefs = parse(sample.text).briefs
@@ -75,7 +99,8 @@ test "a comment that ends with a lone CR doesn't swallow the next line" {
 }
 
 test "a mistake is reported with its line and column" {
-  expect complaint("colour red = #f00") == "6:1: expected shades, color, let, themes, role or pair"
+  expect complaint("colour red = #f00")
+    == "6:1: expected shades, color, let, themes, role, pair or gap"
   expect complaint("shades 10") == "6:1: list the shades once, above the colors"
   expect complaint("color blue = #00f") == "6:7: the name blue is taken"
   expect complaint("color red = #ff000080") == "6:13: expected a color such as #2457d6"
@@ -99,6 +124,27 @@ test "a mistake is reported with its line and column" {
   expect complaint("let x =\n  1 + y") == "7:7: y isn't defined above"
 }
 
+test "so is a mistake in a gap" {
+  expect complaint("gap text on page = 5 darker") == "6:10: expected from"
+  expect complaint("gap card from page = none") == "6:5: no role named card is declared above"
+  expect complaint("gap text from card = none") == "6:15: no role named card is declared above"
+  expect complaint("gap text from page, text = none") == "6:21: text can't differ from itself"
+
+  gap = "gap text from page"
+  for number in ["0", "101", "-5", "+5", "2.5", "5.0", "2,5", "1e1", "99999999999999999999", ""] {
+    expect complaint("{gap} = {"{number} darker".trim()}")
+      == "6:22: expected a whole number from 1 to 100, or none"
+  }
+
+  for direction in ["", "dark", "Darker", "none", ", dark: 5 lighter"] {
+    expect complaint("{gap} = 5 {direction}") == "6:24: expected darker, lighter or apart"
+  }
+
+  expect complaint("{gap} = none darker") == "6:27: expected the end of the statement"
+  expect complaint("{gap} = dark: 5 apart") == "6:35: light has no value"
+  expect complaint("{gap} = dark: 5 apart, none") == "6:37: {usual_first}"
+}
+
 test "any contrast of any design is refused if it has a decimal comma" (seed: u64) {
   text = random_design(seed).text
 
@@ -114,6 +160,8 @@ test "only the first value may lack a theme's name, however the values are space
   (head, value) = each(
     ("pair text on page", "4"),
     ("pair text on page", "4.5"),
+    ("gap text from page", "5 darker"),
+    ("gap text from page", "none"),
     ("role a", "blue"),
     ("role a", "blue 40"),
     ("role a", "pin #111"),
@@ -172,6 +220,7 @@ test "a damaged file is read or refused, with no panic or hang" (position: u16, 
   var bytes = concat([
     "shades 5, 95\n{start}\nlet f(x, y) = if x < 1 then -x^2 else min(x, y)\n",
     "role link = blue 3,\n  dark: pin blue // note\npair text, link on page = 4.5, dark: 7\n",
+    "gap link from text, page = 15 apart, dark: none\n",
   ])
   at = Int(position) % bytes.size
   if new_byte is some(byte) { bytes[at] = byte } else { bytes.truncate(at) }

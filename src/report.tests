@@ -48,6 +48,39 @@ test "each separate trouble is named" {
     """
 }
 
+test "a gap that's declared twice counts twice, and the wider one is met too" {
+  only = theme_of([
+    "themes only",
+    "role page = pin #fff",
+    "role card = gray 100",
+    "gap card, card from page = 5 darker",
+    "gap card from page = 10 darker",
+  ])
+  expect made(only)
+    == "only: 2 roles, 0 pairings and 3 gaps met\n  card is gray 90, moved from 100\n"
+}
+
+test "each gap that can't be met is named, and no other" {
+  lines = [
+    "role page = pin #fff",
+    "role card = pin #f7f7f7",
+    "role a = gray",
+    "role b = blue",
+    "gap card from page = 1 lighter",
+    "gap card from page = 4 apart",
+    "gap a from b, page = 5 darker",
+    "gap a from b = 5 apart",
+    "gap a from b = 5 lighter",
+  ]
+  expect refusal(lines, 1000) == """
+    only: withheld
+      card must be 1 lighter than page, but can be at most -3
+      card must be 4 apart from page, but can be at most 3
+      these can't all be met: a must be 5 darker than b; a must be 5 lighter than b
+
+    """
+}
+
 test "a pairing for which the formula gives no number says so" {
   brief = design_of(["themes only", "role a = gray", "role b = gray"]).briefs[0]
   expect trouble(brief, :out_of_reach(Pairing { foreground: 1, background: 0, needed: 3.0 }, none))
