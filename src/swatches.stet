@@ -2,7 +2,7 @@
 part swatches_meaning
 
 import markup
-import ./design { Brief, Name, Pairing, Scale, is_name }
+import ./design { Brief, Gap, Name, Pairing, Scale, is_name }
 import ./exports { File }
 import ./report
 import ./rgb { Rgb }
@@ -52,6 +52,11 @@ fn theme_section(made: Theme) -> Html {
 
   append(edit html, "</ul>\n<h3>Pairings</h3>\n<ul class=\"tiles pairings\">\n")
   for pairing in made.brief.pairings { append(edit html, sample(made, pairing)) }
+  if not made.brief.gaps.is_empty() {
+    append(edit html, "</ul>\n<h3>Gaps</h3>\n<ul class=\"tiles gaps\">\n")
+  }
+
+  for gap in made.brief.gaps { append(edit html, gap_tile(made, gap)) }
   append(edit html, "</ul>\n</section>\n")
   html
 }
@@ -128,4 +133,35 @@ fn caption(above: Name, below: Name) -> Html {
   claim result.text() == "<b>{above} on {below}</b>"
 
   "<b>{above} on {below}</b>"
+}
+
+fn gap_tile(made: Theme, gap: Gap) -> Html {
+  claim result.text().bytes.starts_with(gap_tile_start(made, gap))
+
+  own = made.colors[gap.role]
+  other = made.colors[gap.other]
+  direction = gap.direction.name
+  roles = made.brief.roles
+  var html = gap_chip(own, other)
+  html.add(gap_caption(roles[gap.role].name, roles[gap.other].name))
+  html.add("\n<small>{gap.measure(own, other)} {direction}, needs {gap.needed}</small></li>\n")
+  html
+}
+
+// These styles aren't in swatch_style.html, since a page with no gaps has to stay as it was.
+fn gap_chip(left: Rgb, right: Rgb) -> Html {
+  claim result.text().bytes == side_by_side(left, right)
+
+  """
+    <li><div class="chip" style="display: flex; overflow: hidden; outline: 1px solid #8886">
+    <div style="flex: 1; background: rgb({left.red}, {left.green}, {left.blue})"></div>
+    <div style="flex: 1; background: rgb({right.red}, {right.green}, {right.blue})"></div></div>
+
+    """
+}
+
+fn gap_caption(role: Name, other: Name) -> Html {
+  claim result.text() == "<b>{role} from {other}</b>"
+
+  "<b>{role} from {other}</b>"
 }

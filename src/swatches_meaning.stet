@@ -5,14 +5,15 @@ pub spec fn is_shown(made: Theme, html: [u8]) -> Bool {
   any section: Text { html.contains(section) and is_section(section, made) }
 }
 
-// After the theme's name, each role has a tile in its color, and each pairing a sample in its two.
-// This doesn't say where the section ends.
+// After the theme's name, each role has a tile in its color, and each pairing and each gap is shown
+// in its two. This doesn't say where the section ends.
 spec fn is_section(html: [u8], made: Theme) -> Bool {
   html.starts_with("<section>\n<h2>{made.brief.name}</h2>")
     and (every at, role in made.brief.roles {
       html.contains(tile_start(made.colors[at], role.name))
     })
-    and every pairing in made.brief.pairings { html.contains(sample_start(made, pairing)) }
+    and (every pairing in made.brief.pairings { html.contains(sample_start(made, pairing)) })
+    and every gap in made.brief.gaps { html.contains(gap_tile_start(made, gap)) }
 }
 
 spec fn tile_start(color: Rgb, name: Str) -> [u8] {
@@ -36,6 +37,21 @@ spec fn text_on_color(text: Rgb, ground: Rgb) -> [u8] {
     + "\">\n<span style=\"color: ".bytes
     + painted(text)
     + "\">The quick brown fox</span></div>\n".bytes
+}
+
+spec fn gap_tile_start(made: Theme, gap: Gap) -> [u8] {
+  if max(gap.role, gap.other) >= made.colors.size { return [] }
+  side_by_side(made.colors[gap.role], made.colors[gap.other])
+    + "<b>{made.brief.roles[gap.role].name} from {made.brief.roles[gap.other].name}</b>".bytes
+}
+
+spec fn side_by_side(left: Rgb, right: Rgb) -> [u8] {
+  "<li><div class=\"chip\" style=\"display: flex; overflow: hidden; outline: 1px solid #8886".bytes
+    + "\">\n<div style=\"flex: 1; background: ".bytes
+    + painted(left)
+    + "\"></div>\n<div style=\"flex: 1; background: ".bytes
+    + painted(right)
+    + "\"></div></div>\n".bytes
 }
 
 spec fn painted(color: Rgb) -> [u8] { "rgb({color.red}, {color.green}, {color.blue})".bytes }
