@@ -1,6 +1,6 @@
 import tasks
 import ./design { Gap, Role }
-import ./random_designs { Need, ThemePlan, random_design }
+import ./random_designs { Need, PlainGap, ThemePlan, random_design }
 
 const start = """
   color blue = #2457d6
@@ -69,7 +69,7 @@ test "the words of a gap can still be names" {
   expect read.briefs[1].gaps == [Gap { role: 1, other: 0, needed: 100, direction: :apart }]
 }
 
-test "each theme gets just the wishes and pairings that the file gives it" (seed: u64) {
+test "each theme gets just the wishes, pairings and gaps that the file gives it" (seed: u64) {
   sample = random_design(seed)
   briefs = parse(sample.text).briefs
   expect briefs.all(brief => brief.roles.map(role => role.name) == sample.roles)
@@ -80,6 +80,12 @@ test "each theme gets just the wishes and pairings that the file gives it" (seed
       foreground: sample.roles[pairing.foreground],
       background: sample.roles[pairing.background],
       needed: pairing.needed,
+    }),
+    gaps: brief.gaps.map(gap => PlainGap {
+      role: sample.roles[gap.role],
+      other: sample.roles[gap.other],
+      needed: gap.needed,
+      direction: gap.direction.name,
     }),
   })
 }

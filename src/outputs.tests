@@ -98,7 +98,21 @@ fn read_tiles(files: [File], color_in: fn(Str) -> Rgb) -> List<Reading> {
   })
 }
 
-test "every file gives the same color for a role, and so does each pairing's sample" (seed: u64) {
+type GapTile { names: Text, colors: List<Rgb>, note: Text }
+
+fn read_gap_tiles(section: Str) -> List<GapTile> {
+  if not section.contains("tiles gaps") { return [] }
+  after_each(between(section, "tiles gaps", "</ul>"), "<li>").map(tile => GapTile {
+    names: between(tile, "<b>", "</b>"),
+    colors: after_each(tile, "rgb(")
+      .map(rest => color_of(rest.cut(')').0.split_text(", ").list(), 10)),
+    note: between(tile, "<small>", "</small>"),
+  })
+}
+
+test "every file gives the same color for a role, and so does each pairing's and gap's sample" (
+  seed: u64,
+) {
   sample = random_design(seed)
   files = files_of(sample, each(0, plenty))
   expect Set.of(files.map(file => file.path)).size == files.size
@@ -130,6 +144,12 @@ test "every file gives the same color for a role, and so does each pairing's sam
     expect samples == plan.needs.map(need => {
       ("{need.foreground} on {need.background}", colors[need.foreground], colors[need.background])
     })
+
+    expect read_gap_tiles(html) == plan.gaps.map(gap => GapTile {
+      names: "{gap.role} from {gap.other}",
+      colors: [colors[gap.role], colors[gap.other]],
+      note: "{gap.model_width(colors)} {gap.direction}, needs {gap.needed}",
+    })
   }
 }
 
@@ -142,10 +162,12 @@ fn workable(roles: [Text], plan: ThemePlan) -> List<(Int, List<Rgb>)> {
     })
   }
 
-  choices.filter(((_, colors)) => plan.needs.all(need => {
+  choices.filter(((_, colors)) => {
     color = Map.of_pairs(List.filled_by(roles.size, at => (roles[at], colors[at])))
-    model_contrast(color[need.foreground], color[need.background]) >= need.needed
-  }))
+    plan.gaps.all(gap => gap.model_width(color) >= gap.needed) and plan.needs.all(need => {
+      model_contrast(color[need.foreground], color[need.background]) >= need.needed
+    })
+  })
 }
 
 fn candidates(wish: Wish) -> List<(Int, Rgb)> {
@@ -170,8 +192,10 @@ test "the files have the closest colors that keep the design, for each theme tha
   }
 }
 
-test "the random designs have plenty of themes that are withheld, and plenty with a moved role" {
+test "the random designs have plenty of themes of each kind, written and withheld" {
   pages = List.filled_by(100, seed => sections(files_of(random_design(u64(seed)), plenty))).join([])
   expect pages.count(((_, html)) => html.contains("withheld")) >= 20
   expect pages.count(((_, html)) => html.contains("moved from")) >= 20
+  expect pages.count(((_, html)) => html.contains("tiles gaps")) >= 20
+  expect pages.count(((_, html)) => html.contains("can be at most")) >= 20
 }

@@ -1,23 +1,53 @@
 // Random designs. What each theme should get is chosen first, and the file is then written from
 // that, in any of the ways that README.md allows. So a test knows what the file means without
 // reading it.
+import colors
 import random { Rng }
 import ./design { Scale, Wish }
 import ./rgb { Rgb }
 import ./scale { Tone }
 
 pub data RandomDesign { text: Text, roles: List<Text>, themes: List<ThemePlan> }
-pub data ThemePlan { name: Text, wishes: List<Wish> = [], needs: List<Need> = [] }
+
+pub data ThemePlan {
+  name: Text,
+  wishes: List<Wish> = [],
+  needs: List<Need> = [],
+  gaps: List<PlainGap> = [],
+}
+
 pub data Need { foreground: Text, background: Text, needed: F64 }
+pub data PlainGap { role: Text, other: Text, needed: Int, direction: Text }
 
 // Some of these begin with another, or with a keyword, and each may name any kind of thing.
-const names: List<Text> = ["a", "a-b", "a2", "dark", "dark-", "on", "pin-up", "pair", "red"]
+const names: List<Text> = [
+  "a", "a-b", "a2", "dark", "dark-", "on", "pin-up", "pair", "red", "gap", "from", "none", "darker",
+]
 
 // It matters which color is on top.
 const formula_line = "let contrast = abs(fg.g - bg.g) + fg.r / 8"
 
 pub fn model_contrast(fg: Rgb, bg: Rgb) -> F64 {
   F64((Int(fg.green) - bg.green).abs()) + F64(fg.red) / 8.0
+}
+
+// The CIE's lightness, worked out without src/scale.stet.
+fn model_tone(color: Rgb) -> Int {
+  light =
+    [color.red, color.green, color.blue].map(value => colors.srgb_to_linear(F64(value) / 255.0))
+  y = 0.2126 * light[0] + 0.7152 * light[1] + 0.0722 * light[2]
+  curved = if y > 216.0 / 24_389.0 { y.cbrt() } else { y * 841.0 / 108.0 + 4.0 / 29.0 }
+  tone = (116.0 * curved - 16.0).round().to_int() else panic("not a number")
+  if color == rgb.black or color == rgb.white { tone } else { tone.clamp(1, 99) }
+}
+
+pub fn PlainGap.model_width(self, color: Map<Text, Rgb>) -> Int {
+  above = model_tone(color[@role]) - model_tone(color[@other])
+  match @direction {
+    "darker" => -above
+    "lighter" => above
+    else => max(above, -above)
+  }
 }
 
 pub fn random_design(seed: u64) -> RandomDesign {
@@ -43,6 +73,10 @@ pub fn random_design(seed: u64) -> RandomDesign {
     if count > 0 {
       for _ in 0..rng.below(3) {
         lines.push(random_pair(edit rng, roles[..count + 1], edit themes))
+      }
+
+      while rng.below(3) == 0 {
+        lines.push(random_gap(edit rng, roles[..count + 1], edit themes))
       }
     }
   }
@@ -92,6 +126,27 @@ fn random_pair(edit rng: Rng, roles: [Text], edit themes: List<ThemePlan>) -> Te
   }
 
   "pair {listed(edit rng, foregrounds)} on {listed(edit rng, backgrounds)} = {written}"
+}
+
+fn random_gap(edit rng: Rng, roles: [Text], edit themes: List<ThemePlan>) -> Text {
+  lefts = some_of(edit rng, roles, roles.size - 1)
+  rights = some_of(edit rng, roles.filter(role => not lefts.has(role)), 3)
+  (written, spacings) = for_each_theme(edit rng, themes, (edit source) => {
+    needed = 1 + source.below([10, 30, 100][source.below(3)])
+    word: Text = ["darker", "lighter", "apart", "none"][source.below(4)]
+    (if word == "none" { "none" } else { "{needed} {word}" }, (needed, word))
+  })
+
+  for at, (needed, direction) in spacings {
+    if direction == "none" { continue }
+    for role in lefts {
+      for other in rights {
+        themes[at].gaps.push(PlainGap { role, other, needed, direction })
+      }
+    }
+  }
+
+  "gap {listed(edit rng, lefts)} from {listed(edit rng, rights)} = {written}"
 }
 
 // Returns a usual value followed by exceptions in any order, and the value that each theme has.
