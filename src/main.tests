@@ -4,7 +4,7 @@ import server/scenarios {
   CommandResult, check_all_or_nothing, check_concurrent, read_file, run_command, start_command,
   write_file,
 }
-import ./sample_designs { preamble }
+import ./sample_designs { palette, preamble }
 
 const roles = """
   themes light, dark
@@ -333,6 +333,59 @@ test "a gap that isn't whole is a mistake" with scenarios {
     expect ended == CommandResult {
       exit_code: 2,
       stderr: "rolecolors: line 11, column 25: expected a whole number from 1 to 100, or none\n",
+    }
+  })
+}
+
+test "the usual effort finds the closest shades for a product's palette" with scenarios {
+  with_tool(() => {
+    write_file("palette", palette)
+    expect run_command("palette out") == CommandResult {
+      stdout: """
+        light: 23 roles, 60 pairings and 10 gaps met
+          text-secondary is gray 30, moved from 35
+          text-hint is gray 40, moved from 55
+          border is gray 55, moved from 70
+          link is brand 40, moved from 47
+          link-hover is brand 30, moved from 35
+          accent is teal 40, moved from 58
+          error is red 40, moved from 47
+          warning is amber 40, moved from 50
+          success is green 40, moved from 58
+        dark: 23 roles, 60 pairings and 8 gaps met
+          text-hint is gray 65, moved from 55
+          border is gray 48, moved from 40
+          button is brand 70, moved from 47
+          button-hover is brand 65, moved from 40
+          button-pressed is brand 65, moved from 30
+          button-label is brand 20, moved from 100
+        high-contrast: 23 roles, 60 pairings and 9 gaps met
+          text-secondary is gray 30, moved from 35
+          text-hint is gray 30, moved from 55
+          border is gray 45, moved from 70
+          link is brand 30, moved from 47
+          link-hover is brand 20, moved from 35
+          focus is brand 45, moved from 47
+          button is brand 35, moved from 47
+          button-hover is brand 30, moved from 40
+          button-pressed is brand 25, moved from 30
+          accent is teal 30, moved from 58
+          error is red 30, moved from 47
+          warning is amber 30, moved from 50
+          success is green 30, moved from 58
+        high-contrast-dark: 23 roles, 60 pairings and 9 gaps met
+          card is gray 5, moved from 10
+          raised is gray 10, moved from 15
+          row-hover is gray 15, moved from 20
+          text-hint is gray 75, moved from 60
+          border is gray 55, moved from 50
+          link is brand 75, moved from 70
+          link-hover is brand 85, moved from 80
+          accent is teal 75, moved from 70
+          error is red 75, moved from 70
+          success is green 75, moved from 70
+
+        """,
     }
   })
 }

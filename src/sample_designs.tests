@@ -13,6 +13,8 @@ pub const preamble = """
   color blue = #2457d6
   """
 
+pub const palette: Str = embed "../examples/product.design"
+
 pub const plenty = 1_000_000
 
 pub fn design_of(lines: [Str]) -> Design { design_file.parse("{preamble}\n{lines.join("\n")}") }

@@ -2,7 +2,7 @@ import colors
 import random
 import ./design { Direction, Width }
 import ./design_file
-import ./sample_designs { design_of, plenty, theme_of }
+import ./sample_designs { design_of, palette, plenty, theme_of }
 import ./scale { Tone }
 
 fn hexes(lines: [Str]) -> List<Text> { theme_of(["themes only"] + lines).colors.map(c => c.hex()) }
@@ -211,4 +211,23 @@ test "the usual effort is enough to make such a theme, or to find the pairings a
   set_time_limit(120s)
   brief = design_of(design_with_chip(seed).map(line => line[..])).briefs[0]
   expect make(brief, usual_effort) is not :withheld(_, [:undecided(_)])
+}
+
+// Returns the product's palette with other house colors, and with some gaps that may go either way.
+fn palette_variant(seed: u64) -> Text {
+  var rng = random.new(seed)
+  lines: List<Text> = palette.lines().map(line => {
+    if line.starts_with("color ") { return "{line.cut('#').0}#{rng.below(1 << 24).hex(6)}" }
+    if rng.below(2) == 0 { return line }
+    line.replace("darker", "apart").replace("lighter", "apart")
+  })
+
+  lines.join("\n")
+}
+
+test "it's also enough to be sure of the closest shades for palettes with gaps" {
+  set_time_limit(120s)
+  for brief in design_file.parse(palette_variant(u64(each(0..30)))).briefs {
+    expect make(brief, usual_effort) is :made(made) and made.is_closest
+  }
 }
