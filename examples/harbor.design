@@ -23,12 +23,16 @@ role link = navy, dark: navy 65
 role error = coral, dark: coral 65
 role success = kelp, dark: kelp 65
 role button = navy
+role button-hover = navy
 role button-label = navy 100
 role badge = pin sun
 role badge-label = sun 30
 
 pair text on page, card = 7, high-contrast: 15
 pair muted-text, link, error, success on page, card = 4.5, high-contrast: 7
-pair border, button on page, card = 3, high-contrast: 4.5
-pair button-label on button = 4.5, high-contrast: 7
+pair border, button, button-hover on page, card = 3, high-contrast: 4.5
+pair button-label on button, button-hover = 4.5, high-contrast: 7
 pair badge-label on badge = 4.5, high-contrast: 10
+
+gap button-hover from button = 5 darker, dark: 5 lighter
+gap muted-text from text = 10 apart, high-contrast: none

@@ -1,6 +1,7 @@
 #!/usr/bin/env python3
 """Runs the built program, reads every file back with parsers that aren't its own, and checks that
-the files agree, that pins are kept, and that each pairing has its contrast."""
+the files agree, that pins are kept, that each pairing has its contrast, and that each gap is met."""
+import hashlib
 import json
 import os
 import random
@@ -17,11 +18,18 @@ def channels(color):
     return [value / 255 for value in bytes.fromhex(color[1:])]
 
 
-def wcag(*colors):
-    def luminance(color):
-        r, g, b = (c / 12.92 if c <= 0.04045 else ((c + 0.055) / 1.055) ** 2.4 for c in channels(color))
-        return 0.2126 * r + 0.7152 * g + 0.0722 * b
+def luminance(color):
+    r, g, b = (c / 12.92 if c <= 0.04045 else ((c + 0.055) / 1.055) ** 2.4 for c in channels(color))
+    return 0.2126 * r + 0.7152 * g + 0.0722 * b
 
+
+def tone_of(color):
+    y = luminance(color)
+    tone = round(116 * y ** (1 / 3) - 16 if y > 216 / 24389 else y * 24389 / 27)
+    return tone if color in ("#000000", "#ffffff") else min(max(tone, 1), 99)
+
+
+def wcag(*colors):
     darker, lighter = sorted(map(luminance, colors))
     return (lighter + 0.05) / (darker + 0.05)
 
@@ -92,6 +100,23 @@ def read_themes():
     return sheets
 
 
+def check_gaps(text, theme, colors):
+    """Returns how many gaps the design gives this theme, after checking that each is met."""
+    count = 0
+    for roles, others, usual, exceptions in re.findall(r"^gap (.*) from (.*) = ([\w ]+)(.*)", text, re.M):
+        spacing = dict(re.findall(r"([\w-]+): ([\w ]+)", exceptions)).get(theme, usual)
+        if spacing == "none":
+            continue
+        needed, direction = spacing.split()
+        for role in roles.split(", "):
+            for other in others.split(", "):
+                above = tone_of(colors[role]) - tone_of(colors[other])
+                width = {"darker": -above, "lighter": above, "apart": abs(above)}[direction]
+                assert width >= int(needed), (theme, role, other)
+                count += 1
+    return count
+
+
 def check(design, formula, expected_themes, exit_code=0):
     run = subprocess.run([os.environ["PROGRAM"], design, "out"], capture_output=True, text=True)
     assert run.returncode == exit_code, run.stderr
@@ -112,6 +137,8 @@ def check(design, formula, expected_themes, exit_code=0):
                     assert formula(colors[fg], colors[bg]) >= needed, (theme, fg, bg)
                     declared.append((fg, bg, colors[fg], colors[bg]))
         assert samples[theme] == declared, theme
+        heading = re.search(rf"^{theme}: .*?(?: and ([\d,]+) gaps?)? met$", run.stdout, re.M)
+        assert f"{check_gaps(text, theme, colors):,}" == (heading[1] or "0"), theme
     return themes, run
 
 
@@ -134,6 +161,19 @@ def large_design():
             f"pair label-{n} on button-{n} = 4.5",
         ]
     lines.append("pair text-7, text-8 on text-9 = 1, broken: 7\npair text-7 on text-8 = 1, broken: 7")
+    return "\n".join(lines)
+
+
+def large_design_with_gaps():
+    """Adds a hover to each of the large design's buttons, and sets its surfaces in steps."""
+    lines = [large_design()]
+    lines += [f"gap surface-{n + 1} from surface-{n} = 2 darker, dark: 2 lighter" for n in range(5)]
+    for n in range(1000):
+        lines += [
+            f"role hover-{n} = c{n % 10} 45",
+            f"pair label-{n} on hover-{n} = 4.5",
+            f"gap hover-{n} from button-{n} = 5 darker, dark: 5 apart",
+        ]
     return "\n".join(lines)
 
 
@@ -160,10 +200,19 @@ complaint = check("large.design", wcag, ["dark", "light"], exit_code=1)[1].stder
 assert complaint.startswith("broken: withheld") and "text-7" in complaint, complaint
 assert len(complaint) < 300, complaint
 
+Path("gaps.design").write_text(large_design_with_gaps())
+assert check("gaps.design", wcag, ["dark", "light"], exit_code=1)[1].stderr == complaint
+
+check(EXAMPLES / "product.design", wcag, ["dark", "high-contrast", "high-contrast-dark", "light"])
+
 Path("tangled.design").write_text(tangled_design())
 _, run = check("tangled.design", wcag, ["only"])
 assert "closer shades may exist" in run.stdout, run.stdout
 
-themes, _ = check(EXAMPLES / "apca.design", apca, ["dark", "light"])
+themes, run = check(EXAMPLES / "apca.design", apca, ["dark", "light"])
 assert all(colors["button"] == "#7a3e9d" for colors in themes.values())
 assert os.listdir("out") == ["color-themes"]
+
+# That design has no gaps, so its report and files are what the last build before gaps gave.
+written = run.stdout.encode() + b"".join(path.read_bytes() for path in sorted(OUT.rglob("*")) if path.is_file())
+assert hashlib.sha256(written).hexdigest() == "c50bf02d3a9139529d153e61ba9e827f03d2737ea74277d219a23fe3e43c808c"
