@@ -52,12 +52,18 @@ fn theme_section(made: Theme) -> Html {
 
   append(edit html, "</ul>\n<h3>Pairings</h3>\n<ul class=\"tiles pairings\">\n")
   for pairing in made.brief.pairings { append(edit html, sample(made, pairing)) }
-  if not made.brief.gaps.is_empty() {
-    append(edit html, "</ul>\n<h3>Gaps</h3>\n<ul class=\"tiles gaps\">\n")
-  }
+  append(edit html, "</ul>\n")
+  if not made.brief.gaps.is_empty() { append(edit html, gap_list(made)) }
+  append(edit html, "</section>\n")
+  html
+}
 
+fn gap_list(made: Theme) -> Html {
+  claim every gap in made.brief.gaps { result.text().bytes.contains(gap_tile_start(made, gap)) }
+
+  var html: Html = "<h3>Gaps</h3>\n<ul class=\"tiles gaps\">\n"
   for gap in made.brief.gaps { append(edit html, gap_tile(made, gap)) }
-  append(edit html, "</ul>\n</section>\n")
+  append(edit html, "</ul>\n")
   html
 }
 
@@ -154,10 +160,16 @@ fn gap_chip(left: Rgb, right: Rgb) -> Html {
 
   """
     <li><div class="chip" style="display: flex; overflow: hidden; outline: 1px solid #8886">
-    <div style="flex: 1; background: rgb({left.red}, {left.green}, {left.blue})"></div>
-    <div style="flex: 1; background: rgb({right.red}, {right.green}, {right.blue})"></div></div>
+    {half(left)}
+    {half(right)}</div>
 
     """
+}
+
+fn half(color: Rgb) -> Html {
+  claim result.text().bytes == filled_half(color)
+
+  "<div style=\"flex: 1; background: rgb({color.red}, {color.green}, {color.blue})\"></div>"
 }
 
 fn gap_caption(role: Name, other: Name) -> Html {

@@ -47,11 +47,15 @@ spec fn gap_tile_start(made: Theme, gap: Gap) -> [u8] {
 
 spec fn side_by_side(left: Rgb, right: Rgb) -> [u8] {
   "<li><div class=\"chip\" style=\"display: flex; overflow: hidden; outline: 1px solid #8886".bytes
-    + "\">\n<div style=\"flex: 1; background: ".bytes
-    + painted(left)
-    + "\"></div>\n<div style=\"flex: 1; background: ".bytes
-    + painted(right)
-    + "\"></div></div>\n".bytes
+    + "\">\n".bytes
+    + filled_half(left)
+    + "\n".bytes
+    + filled_half(right)
+    + "</div>\n".bytes
+}
+
+spec fn filled_half(color: Rgb) -> [u8] {
+  "<div style=\"flex: 1; background: ".bytes + painted(color) + "\"></div>".bytes
 }
 
 spec fn painted(color: Rgb) -> [u8] { "rgb({color.red}, {color.green}, {color.blue})".bytes }
