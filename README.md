@@ -1,6 +1,6 @@
 # rolecolors
 
-Makes light, dark and high-contrast themes from a few house colors. You list the roles, which sits on which, and the contrast that each pairing needs under your own formula. It grows a scale of shades from each color, and gives each role the shade nearest your preference that keeps every pairing readable. A theme that can't work is withheld, and the roles at fault are named.
+Makes light, dark and high-contrast themes from a few house colors. You list the roles, which sits on which, the contrast that each pairing needs under your own formula, and any gaps between roles that must differ. It grows a scale of shades from each color, and gives each role the shade nearest your preference that keeps every pairing readable and every gap met. A theme that can't work is withheld, and the roles at fault are named.
 
     stet build -o tmp/rolecolors
     tmp/rolecolors examples/harbor.design out
@@ -24,19 +24,24 @@ Then open out/color-themes/swatches.html.
     role page = pin #ffffff, dark: slate 10
     role text = slate 15, dark: slate 95
     role button = navy
+    role button-hover = navy
     role button-label = navy 100
 
     pair text on page = 7, high-contrast: 15
-    pair button on page = 3
-    pair button-label on button = 4.5, high-contrast: 7
+    pair button, button-hover on page = 3
+    pair button-label on button, button-hover = 4.5, high-contrast: 7
+
+    gap button-hover from button = 5 darker, dark: 5 lighter
 
 Declare each thing above where it's used. An indented line continues the one before. Names of colors, themes and roles have lower-case letters, digits and hyphens.
 
-After `=`, a role or a pair has its usual value first, and then any exceptions for themes, as in `4.5, dark: 7`. If every theme has an exception, the usual value may stay or be left out. Numbers take a decimal point. A comma always separates values, so a needed contrast of `4,5` is refused, and `max(4,5)` in a formula is 5.
+After `=`, a role, a pair or a gap has its usual value first, and then any exceptions for themes, as in `4.5, dark: 7`. If every theme has an exception, the usual value may stay or be left out. Numbers take a decimal point. A comma always separates values, so a needed contrast of `4,5` is refused, and `max(4,5)` in a formula is 5.
 
 - **Shades** are named by tone, from 0 (black) to 100 (white). A scale has every fifth tone, 98, and the house color itself. For others, put a line such as `shades 10, 30, 50, 70, 90` above the colors.
 - **A role** prefers a shade (`navy 40`) or the house color (`navy`), and may get any shade of that scale. One that's pinned (`pin #ffffff`, `pin navy`, `pin navy 40`) never moves.
 - **A pair** can list several roles on each side, as in `pair text, link on page, card = 4.5`.
+- **A gap** keeps roles from ending up as one color. In `gap hover, pressed from button = 5 darker`, each role on the left is at least 5 tones below each on the right. `5 lighter` is at least 5 above, `5 apart` is either, and `none` asks for nothing, as in `5 apart, high-contrast: none`. The number is whole, from 1 to 100. The roles may have different house colors. Either may move unless it's pinned, and others may move with it. examples/product.design has a whole palette with gaps.
+- **A gap is measured** in whole tones on the final colors, whatever the formula, and a tie passes. Only pure black and white are 0 and 100, so #f7f7f7 is 97 and #fefefe is 99.
 - **The formula** is the value named `contrast`, where more is better. It's given `fg.r`, `fg.g`, `fg.b`, `bg.r`, `bg.g` and `bg.b`, from 0 to 255. It can use `+ - * / ^`, `min`, `max`, `abs`, `sqrt`, `cbrt`, `ln`, `exp`, and `if … then … else …` with `<`, `<=`, `>` or `>=`.
 
 ## What it writes
@@ -51,7 +56,7 @@ Each run makes color-themes anew, with the usual permissions. So set your own on
 | themes.css | the same, on `[data-theme="THEME"]` |
 | android/THEME/theme_colors.xml, to copy to res/values or res/values-night | `@color/theme_button_label` |
 | apple/Themes.xcassets | `Color("THEME/button-label")` |
-| swatches.html | shown with the pairings and scales |
+| swatches.html | shown with the pairings, gaps and scales |
 
 It exits with 0 if every theme was written, 1 if any was withheld, 2 for a mistake in the design or the command line, and 3 if it couldn't write.
 
@@ -62,22 +67,23 @@ A very tangled design can take more searching than `--effort N` allows. The repo
 The proofs start once the file's statements have been read, and end at the text that's handed over to be saved. They say what a run gives if it finishes, not that it finishes.
 
 **Proved**
-- **Each theme is asked for just what was declared:** every role, every pairing of a list, and that theme's exception or else the usual value. A hexadecimal color is read as exactly what its digits spell, and `pin navy` is the house color. That the reader records each statement as it was written is only tested.
+- **Each theme is asked for just what was declared:** every role, every pairing and gap of a list, and that theme's exception or else the usual value. A hexadecimal color is read as exactly what its digits spell, and `pin navy` is the house color. That the reader records each statement as it was written, and that a gap declared twice counts twice, is only tested.
 - **A pinned role has its color,** and every other role has a shade of its own scale. Growing the shades, including the one for `pin navy 40`, is only tested.
 - **The formula is evaluated correctly,** as a separate definition in src/formula_meaning.stet has it. Turning its text into steps, and so its precedence, is only tested.
-- **A theme is withheld for one of two reasons.** Either it names pairings of its own that no allowed colors can meet together, or the search has gone back on as many choices as `--effort` allows. A theme whose preferred shades already work, whichever way a tie goes, is never withheld. The command prints one message for each withheld theme before it writes anything. Their wording, the roles that are named once the effort is spent, and the exit code are only tested.
+- **A theme is withheld for one of two reasons.** Either it names pairings and gaps of its own that no allowed colors can meet together, or the search has gone back on as many choices as `--effort` allows. A theme whose preferred shades already work, whichever way a tie goes, is never withheld. The command prints one message for each withheld theme before it writes anything. Their wording and figures, the roles that are named once the effort is spent, and the exit code are only tested.
 - **The style sheets and app files agree.** Each theme that's made is in all of them, and they hold exactly its roles' names and colors, between fixed text. None of them has a withheld theme.
-- **So does the swatch page.** Somewhere after each such theme's heading, every role has a tile in its color, and every pairing has a sample in its two colors. That these come before the next heading, and that the page shows nothing else that's wrong, is only tested.
+- **So does the swatch page.** Somewhere after each such theme's heading, every role has a tile in its color, and every pairing and gap has a sample in its two colors, with both names. That these come before the next heading, that the figures under them are right, and that the page shows nothing else that's wrong, is only tested.
 - **Just those files are handed over to be saved,** to the only function that can write. That removes no tree but its own draft, and no other file but its list of generated files and those that it has checked against that list. The check itself, and all else that it does on the disk, is only tested.
 
 **Checked on every run**
-- Each pairing is measured again on the theme's final, rounded colors. It's proved that no theme can be made without passing that check.
+- Each pairing and each gap is measured again on the theme's final, rounded colors, so two roles with a gap never share a color. It's proved that no theme can be made without passing that check. Finding a color's tone, which all that's said of gaps rests on, is only tested.
 
 **Only tested**
 - Reading design files, on random ones whose meaning is known beforehand, and formulas, against a plain model on random ones.
 - That a contrast with a decimal comma is refused, and so is a usual value that doesn't come first.
-- That the shades are the closest, and that a conflict names no innocent pairing, against a search of every choice.
-- That other programs would read the files as we mean them. The tests read them all back for random designs, and test/outputs.py does so with Python's parsers and its own WCAG and APCA formulas. No browser, Xcode or Android tool has opened them.
-- That the usual effort is enough to decide a design of texts on surfaces with one tight group of roles, and what the command reports and writes when its effort runs out.
+- That the shades are the closest, and that a conflict names no innocent pairing or gap, against a search of every choice.
+- That other programs would read the files as we mean them. The tests read them all back for random designs, and test/outputs.py does so with Python's parsers and its own WCAG, APCA and tone formulas. No browser, Xcode or Android tool has opened them.
+- That the usual effort is enough to decide a design of texts on surfaces with one tight group of roles, or a palette like examples/product.design, and what the command reports and writes when its effort runs out.
+- That a design without gaps gives the same files and report as it did before there were gaps, on one example.
 - That a crash, a disk error or a second run never leaves a mix of old and new files. A crash and an error are tried at each step, on disks that can swap two folders and on those that can't. On the second kind, a crash can leave no folder until the next run.
 - That your own files are kept, even one that's added at any step of a run which then crashes or meets a disk error.
