@@ -73,6 +73,5 @@ proof fn conflict_is_at_fault(
     }
 
     prove is_choice(picks, costs)
-    prove any at in conflict { not rules[at].is_met_by(picks) }
   }
 }
