@@ -1,7 +1,8 @@
 # Notes
 
 ## Open questions about the spec
-None.
+- May a block of system.css repeat a color of the usual theme? We were asked that it shouldn't. But a visitor who wants both dark and more contrast matches every block, and could then get one theme's text on another's page, against rules 1, 3 and 8. So the last block puts back the usual colors that an earlier block changed, and repeats no others.
+- Which theme should that visitor get if `dark-contrast` isn't named, or is withheld? Later ones win, so it's all of the `contrast` theme, even if that's a light one.
 
 ## Rules that must always hold
 1. In a theme that's written, every pairing has the contrast that we asked for, measured on the very colors in the files.
@@ -14,6 +15,9 @@ None.
 8. In a theme that's written, every gap is met on the very colors in the files.
 9. No gap costs a pairing its contrast, changes a pinned color, or takes a role off its own scale.
 10. A design without gaps gives the same files and report as it did before there were gaps.
+11. system.css gives each visitor one whole theme, never a mix: that of the last setting which they match and whose theme is written, or else the usual one.
+12. A `system` statement changes no shade, and no other style sheet, app file or swatch page.
+13. A design without a `system` statement gives the same files and report as it did before there was one.
 
 ## Other rules
 - No formula is built in, so a design without one is a mistake.
@@ -28,6 +32,8 @@ None.
 - Where the formula gives no finite number, those two colors don't meet the pairing.
 - What a gap has is counted in its own direction, and either way for `apart`. "At most" is the most that the two roles' pins and scales allow, whatever else is asked of them.
 - A theme's gaps are listed in the order declared. One with no gaps has no heading for them on the swatch page.
+- A `system` statement may name the usual theme alone, and may name one theme several times.
+- A block of system.css has every color in which its theme differs from the usual one, even if an earlier block gives it too. Its roles are in the order declared, and the report counts the colors that it puts back.
 - A formula's expressions may nest about 500 deep.
 - The same design and effort always give the same files.
 - A withheld theme is reported on standard error, before anything is written, and on the swatch page. Conflicts that share a pairing or a gap may come to light one run at a time. If the effort runs out, the report can name more roles, pairings or gaps than are at fault.
