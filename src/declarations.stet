@@ -1,5 +1,5 @@
 // What a design file says, statement by statement, and how that becomes a brief for each theme.
-import ./design { Brief, Design, Direction, Gap, Pairing, Role, Scale, Width, Wish }
+import ./design { Brief, Design, Direction, Gap, Pairing, Role, Scale, SystemThemes, Width, Wish }
 import ./formula { Formula }
 import ./rgb { Rgb }
 import ./scale { Tone }
@@ -10,6 +10,7 @@ pub data Declarations {
   roles: Map<Text, PerTheme<Request>> = Map(),
   pairs: List<Pair> = [],
   gaps: List<GapStatement> = [],
+  system: SystemThemes? = none,
 }
 
 // = usual, theme: exception, …
@@ -115,9 +116,10 @@ spec fn separates(gap: Gap, roles: [Role], role: Str, other: Str) -> Bool {
 pub fn Declarations.design(self, supplied: Formula) -> Design {
   claim result.briefs.map(brief => brief.name) == @themes.keys()
   claim every brief in result.briefs { @are_kept_by(brief) and identical(brief.formula, supplied) }
+  claim identical(result.system, @system)
 
   briefs = @themes.keys().map(theme => @brief_for(theme, supplied))
-  Design { scales: @scales.values(), briefs }
+  Design { scales: @scales.values(), briefs, system: @system }
 }
 
 fn Declarations.brief_for(self, theme: Str, supplied: Formula) -> Brief {

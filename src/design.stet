@@ -3,7 +3,7 @@ import ./formula { Formula }
 import ./rgb { Rgb }
 import ./scale { Shade, Tone }
 
-pub data Design { scales: List<Scale>, briefs: List<Brief> }
+pub data Design { scales: List<Scale>, briefs: List<Brief>, system: SystemThemes? }
 
 // Names go into style sheets, XML and file names as they are. With no capitals or underscores, two
 // of them stay distinct on Android, and on a disk that ignores case.
@@ -11,6 +11,16 @@ pub type Name = Text where is_name(it)
 
 pub fn is_name(text: Str) -> Bool {
   text.get(0) is some('a'..='z') and text.bytes.all(c => c is 'a'..='z' | '0'..='9' | '-')
+}
+
+// The names of the themes that follow a visitor's system settings.
+pub data SystemThemes { usual: Text, by_setting: Map<SystemSetting, Text> }
+
+// Where a visitor has several of these, the later one wins.
+pub table SystemSetting | word: Str {
+  dark                  | "dark"
+  contrast              | "contrast"
+  dark_contrast         | "dark-contrast"
 }
 
 // A house color and its shades.

@@ -1,7 +1,7 @@
 // Reads a design file, whose format README.md describes.
 import scan { Scanner }
 import ./declarations { Declarations, GapStatement, Pair, PerTheme, Request, Spacing }
-import ./design { Design, Direction, Scale, Width, is_name }
+import ./design { Design, Direction, Scale, SystemSetting, SystemThemes, Width, is_name }
 import ./formula { Definitions }
 import ./rgb { Rgb }
 import ./scale { Tone }
@@ -91,7 +91,15 @@ fn Draft.read_statement(edit self, edit input: Scanner) {
     }
     "pair" => @read_pair(edit input)
     "gap" => @read_gap(edit input)
-    else => fail keyword.error(input, "expected shades, color, let, themes, role, pair or gap")
+    "system" => {
+      if @declared.system is not none {
+        fail keyword.error(input, "there's already a system statement")
+      }
+
+      @read_system(edit input)
+    }
+    else =>
+      fail keyword.error(input, "expected shades, color, let, themes, role, pair, gap or system")
   }
 
   if input.skip_to_token() is not none { fail input.error("expected the end of the statement") }
@@ -154,6 +162,34 @@ fn Draft.read_gap(edit self, edit input: Scanner) {
   (roles, others) = @read_sides(edit input, "differ", "from")
   spacings = @read_for_each_theme(edit input, read_spacing)
   @declared.gaps.push(GapStatement { roles, others, spacings })
+}
+
+// system light, dark: night, contrast: bold, dark-contrast: bold-night
+fn Draft.read_system(edit self, edit input: Scanner) {
+  var ahead = copy input
+  first = read_word(edit ahead)
+  if first.text.is_empty() or ahead.eat_token(":") {
+    fail first.error(input, "expected the usual theme, which comes first")
+  }
+
+  usual = @read_theme(edit input)
+  var by_setting = Map<SystemSetting, Text>()
+  while input.eat_token(",") {
+    label = read_word(edit input)
+    setting = SystemSetting.all.first_where(known => known.word == label.text)
+      else fail label.error(input, "expected dark, contrast or dark-contrast")
+    if by_setting.has(setting) { fail label.error(input, "{label.text} already has a theme") }
+    input.expect_token(":")
+    by_setting[setting] = @read_theme(edit input)
+  }
+
+  @declared.system = SystemThemes { usual, by_setting }
+}
+
+fn Draft.read_theme(self, edit input: Scanner) -> Text {
+  name = read_name(edit input)
+  if not @declared.themes.has(name.text) { fail name.unknown(input, "theme") }
+  name.text
 }
 
 // Reads two lists of roles with `keyword` between them. `verb` is for the message about a role
@@ -230,6 +266,7 @@ fn Draft.finish(take self) -> Design {
   claim if succeeds {
     result.briefs.map(brief => brief.name) == (old @declared).themes.keys()
       and every brief in result.briefs { (old @declared).are_kept_by(brief) }
+      and identical(result.system, (old @declared).system)
   }
 
   if @declared.roles.is_empty() { fail Mistake { message: "there are no roles" } }

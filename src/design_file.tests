@@ -69,6 +69,30 @@ test "the words of a gap can still be names" {
   expect read.briefs[1].gaps == [Gap { role: 1, other: 0, needed: 100, direction: :apart }]
 }
 
+test "a system statement names the usual theme, and a theme for any settings in any order" {
+  expect parse(start).system is none
+  expect parse("{start}\nsystem dark").system == SystemThemes { usual: "dark", by_setting: Map() }
+
+  read = parse("{start}\nsystem light, dark-contrast: dark,\n  contrast : light,dark:dark")
+  expect read.system == SystemThemes {
+    usual: "light",
+    by_setting: Map.of_pairs([(:dark, "dark"), (:contrast, "light"), (:dark_contrast, "dark")]),
+  }
+}
+
+test "its words can still be names" {
+  word = each("system", "dark", "contrast", "dark-contrast")
+  read = parse("""
+    let system = 1
+    let contrast = system
+    color {word} = #777
+    themes {word}
+    system {word}, contrast: {word}
+    role {word} = {word}: {word}
+    """)
+  expect read.system == SystemThemes { usual: word, by_setting: Map.of_pairs([(:contrast, word)]) }
+}
+
 test "each theme gets just the wishes, pairings and gaps that the file gives it" (seed: u64) {
   sample = random_design(seed)
   briefs = parse(sample.text).briefs
@@ -106,7 +130,7 @@ test "a comment that ends with a lone CR doesn't swallow the next line" {
 
 test "a mistake is reported with its line and column" {
   expect complaint("colour red = #f00")
-    == "6:1: expected shades, color, let, themes, role, pair or gap"
+    == "6:1: expected shades, color, let, themes, role, pair, gap or system"
   expect complaint("shades 10") == "6:1: list the shades once, above the colors"
   expect complaint("color blue = #00f") == "6:7: the name blue is taken"
   expect complaint("color red = #ff000080") == "6:13: expected a color such as #2457d6"
@@ -149,6 +173,23 @@ test "so is a mistake in a gap" {
   expect complaint("{gap} = none darker") == "6:27: expected the end of the statement"
   expect complaint("{gap} = dark: 5 apart") == "6:35: light has no value"
   expect complaint("{gap} = dark: 5 apart, none") == "6:37: {usual_first}"
+}
+
+test "and a mistake in a system statement" {
+  expect complaint("system dusk") == "6:8: no theme named dusk is declared above"
+  expect complaint("system light, dark: dusk") == "6:21: no theme named dusk is declared above"
+  expect complaint_about_file("system a\nthemes a") == "1:8: no theme named a is declared above"
+  expect complaint("system light, {each("light: dark", "dark_contrast: dark", "Dark: dark", "")}")
+    == "6:15: expected dark, contrast or dark-contrast"
+  expect complaint("system light, dark: dark,\n  dark: dark") == "7:3: dark already has a theme"
+  expect complaint("system light, dark") == "6:19: expected `:`"
+  expect complaint("system light, dark:") == "6:20: expected a lower-case name such as button-label"
+  expect complaint("system light dark: dark") == "6:14: expected the end of the statement"
+  expect complaint("system light\nsystem light") == "7:1: there's already a system statement"
+
+  for rest in ["", "dark: dark", "contrast: dark, light", ", dark: dark"] {
+    expect complaint("system {rest}") == "6:8: expected the usual theme, which comes first"
+  }
 }
 
 test "any contrast of any design is refused if it has a decimal comma" (seed: u64) {
@@ -227,6 +268,7 @@ test "a damaged file is read or refused, with no panic or hang" (position: u16, 
     "shades 5, 95\n{start}\nlet f(x, y) = if x < 1 then -x^2 else min(x, y)\n",
     "role link = blue 3,\n  dark: pin blue // note\npair text, link on page = 4.5, dark: 7\n",
     "gap link from text, page = 15 apart, dark: none\n",
+    "system light, dark: dark, dark-contrast: dark\n",
   ])
   at = Int(position) % bytes.size
   if new_byte is some(byte) { bytes[at] = byte } else { bytes.truncate(at) }
