@@ -1,0 +1,41 @@
+// Chooses the colors that go in each block of system.css.
+import ./design { SystemSetting, SystemThemes }
+import ./theme { Theme, Verdict }
+
+// A browser starts from the usual theme, and applies each block that its visitor matches, in order.
+pub data Cascade { usual: Theme, blocks: List<Block> }
+
+// `roles` are positions in the theme's roles, which are the same in every theme of a design.
+pub data Block { setting: SystemSetting, made: Theme, roles: List<Int> }
+
+// Returns none if the usual theme is withheld.
+pub fn plan(asked: SystemThemes, verdicts: [Verdict]) -> Cascade? {
+  usual = try made_theme(verdicts, asked.usual)
+  var blocks = SystemSetting.all.filter_map(setting => {
+    made = try made_theme(verdicts, try asked.by_setting.get(setting))
+    Block { setting, made, roles: changed_roles(usual, [made]) }
+  })
+
+  // A visitor who wants both dark and more contrast matches every block. So the last one has to set
+  // each role that any of them changes, or one theme's text could end up on another's page.
+  if not blocks.is_empty() {
+    blocks[blocks.size - 1].roles = changed_roles(usual, blocks.map(block => block.made))
+  }
+
+  Cascade { usual, blocks: blocks.filter(block => not block.roles.is_empty()) }
+}
+
+fn made_theme(verdicts: [Verdict], name: Str) -> Theme? {
+  for verdict in verdicts {
+    if verdict is :made(made) and made.brief.name == name { return made }
+  }
+
+  none
+}
+
+// Returns the roles to which any of these themes gives another color than the usual one does.
+fn changed_roles(usual: Theme, themes: [Theme]) -> List<Int> {
+  List
+    .filled_by(usual.colors.size, at => at)
+    .filter(at => themes.any(made => made.colors[at] != usual.colors[at]))
+}
