@@ -8,8 +8,9 @@ pub data Cascade { usual: Theme, blocks: List<Block> }
 // `roles` are positions in the theme's roles, which are the same in every theme of a design.
 pub data Block { setting: SystemSetting, made: Theme, roles: List<Int> }
 
-// Returns none if the usual theme is withheld.
-pub fn plan(asked: SystemThemes, verdicts: [Verdict]) -> Cascade? {
+// Returns none if there's no system statement, or its usual theme is withheld.
+pub fn plan(statement: SystemThemes?, verdicts: [Verdict]) -> Cascade? {
+  asked = try statement
   usual = try made_theme(verdicts, asked.usual)
   var blocks = SystemSetting.all.filter_map(setting => {
     made = try made_theme(verdicts, try asked.by_setting.get(setting))

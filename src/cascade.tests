@@ -13,8 +13,7 @@ const site = """
 
 fn cascade_of(lines: [Str]) -> Cascade? {
   given = design_of(lines)
-  asked = given.system else panic("there's no system statement")
-  plan(asked, given.briefs.map(brief => theme.make(brief, plenty)))
+  plan(given.system, given.briefs.map(brief => theme.make(brief, plenty)))
 }
 
 // Lists each block as its setting, its theme and its roles.
@@ -64,6 +63,7 @@ test "a withheld theme's setting is as good as not named" {
     == blocks_for("system light, {named}")
 }
 
-test "there's no cascade without the usual theme" {
+test "there's no cascade without a statement, or without the usual theme" {
+  expect cascade_of([site]) is none
   expect cascade_of([site, "system broken, dark: night"]) is none
 }

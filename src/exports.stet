@@ -2,6 +2,8 @@
 // Names need no escaping, since a design file allows only letters, digits and hyphens in them.
 part exports_meaning
 
+import ./cascade { Block, Cascade }
+import ./design { SystemSetting }
 import ./rgb
 import ./theme { Theme }
 
@@ -41,6 +43,40 @@ fn css_properties(made: Theme) -> Text {
   }
 
   block + "}\n"
+}
+
+// Returns the sheet for pages that follow their visitor's system settings.
+pub fn system_sheet(planned: Cascade) -> File {
+  claim is_system_sheet(result, planned)
+
+  usual = "/* {notice} */\n:root {css_properties(planned.usual)}"
+  var rules = ""
+  for done, block in planned.blocks {
+    invariant rules.bytes == planned.blocks[..done].flat_map(earlier => media_block(earlier))
+
+    rules.add(media_rule(block))
+  }
+
+  File { path: "system.css", contents: usual + rules }
+}
+
+fn media_rule(block: Block) -> Text {
+  claim result.bytes == media_block(block)
+
+  var lines = ""
+  for done, at in block.roles {
+    invariant lines.bytes == block.roles[..done].flat_map(role => nested_line(block.made, role))
+
+    lines.add("    --color-{block.made.brief.roles[at].name}: {block.made.colors[at].hex()};\n")
+  }
+
+  "@media {media_query(block.setting)} \{\n  :root \{\n{lines}  }\n}\n"
+}
+
+table media_query(setting: SystemSetting) -> Str {
+  :dark          => "(prefers-color-scheme: dark)"
+  :contrast      => "(prefers-contrast: more)"
+  :dark_contrast => "(prefers-color-scheme: dark) and (prefers-contrast: more)"
 }
 
 const android_start = "<?xml version=\"1.0\" encoding=\"utf-8\"?>\n<!-- {notice} -->\n<resources>\n"

@@ -26,6 +26,22 @@ spec fn css_line(made: Theme, at: Int) -> [u8] {
   "  --color-{made.brief.roles[at].name}: ".bytes + rgb.long_form(made.colors[at]) + ";\n".bytes
 }
 
+pub spec fn is_system_sheet(file: File, planned: Cascade) -> Bool {
+  file.path == "system.css"
+    and file.contents.bytes
+      == "/* {notice} */\n:root ".bytes
+        + css_block(planned.usual)
+        + planned.blocks.flat_map(block => media_block(block))
+}
+
+spec fn media_block(block: Block) -> [u8] {
+  "@media {media_query(block.setting)} \{\n  :root \{\n".bytes
+    + block.roles.flat_map(at => nested_line(block.made, at))
+    + "  }\n}\n".bytes
+}
+
+spec fn nested_line(made: Theme, at: Int) -> [u8] { "  ".bytes + css_line(made, at) }
+
 pub spec fn is_android_file(file: File, made: Theme) -> Bool {
   lines = range_list(0, made.colors.size).flat_map(at => android_line(made, at))
   file.path == "android/{made.brief.name}/theme_colors.xml"

@@ -2,6 +2,7 @@
 import cli
 import io
 import system
+import ./cascade { Cascade }
 import ./design_file
 import ./output_folder
 import ./outputs
@@ -27,8 +28,8 @@ Options is cli.Cli {
 // is written in any other way.
 claim before output_folder.replace_in(_, files) {
   any design_file.parse(_) returned given {
-    any outputs.files_for(_, verdicts) returned _ {
-      outputs.are_files_for(verdicts, files)
+    any outputs.files_for(_, verdicts, planned) returned _ {
+      outputs.are_files_for(verdicts, planned, files)
         and verdicts.size == given.briefs.size
         and every at, verdict in verdicts { verdict.is_about(given.briefs[at]) }
     }
@@ -36,7 +37,7 @@ claim before output_folder.replace_in(_, files) {
 }
 
 // Those verdicts are the search's own, so the command can't withhold a theme by itself.
-claim before outputs.files_for(_, verdicts) {
+claim before outputs.files_for(_, verdicts, _) {
   every verdict in verdicts {
     any theme.make(_, _) returned found { identical(found, verdict) }
   }
@@ -51,7 +52,7 @@ claim never uses files except [files.read, output_folder.replace_in]
 
 // The disk or standard output may fail, so each withheld theme is reported before either is used.
 claim before output_folder.replace_in(_, _) {
-  any outputs.files_for(_, verdicts) returned _ {
+  any outputs.files_for(_, verdicts, _) returned _ {
     io.print_error.calls.size == verdicts.count(verdict => verdict is :withheld(_, _))
   }
 }
@@ -68,7 +69,8 @@ fn main() -> u8 {
 
   verdicts = given.briefs.map(brief => theme.make(brief, options.effort))
   report_withheld(verdicts)
-  files = outputs.files_for(given.scales, verdicts)
+  planned = cascade.plan(given.system, verdicts)
+  files = outputs.files_for(given.scales, verdicts, planned)
   output_folder.replace_in(options.folder.path(), files) catch e {
     return complain(exit_not_written, match e {
       output_folder.ForeignFile(foreign) =>
@@ -79,7 +81,7 @@ fn main() -> u8 {
     })
   }
 
-  report_made(verdicts) catch e {
+  report_made(verdicts, planned) catch e {
     return complain(exit_not_written, "the report was lost: {e}")
   }
 
@@ -96,11 +98,13 @@ fn report_withheld(verdicts: [Verdict]) {
   }
 }
 
-fn report_made(verdicts: [Verdict]) {
+fn report_made(verdicts: [Verdict], planned: Cascade?) {
   io.with_stdout(add => {
     for verdict in verdicts {
       if verdict is :made(made) { add(report.made(made)) }
     }
+
+    if planned is some(found) { add(report.system_sheet(found)) }
   })
 }
 

@@ -1,17 +1,23 @@
 // All the files of one run.
+import ./cascade { Cascade }
 import ./design { Scale }
 import ./exports { File }
 import ./swatches
 import ./theme { Theme, Verdict }
 
-// Says that each theme that was made is in every kind of file, and that there's no other file. So
-// only the swatch page can mention a withheld theme.
-pub spec fn are_files_for(verdicts: [Verdict], files: [File]) -> Bool {
+// Says that each theme that was made is in every kind of file, that any cascade has its sheet, and
+// that there's no other file. So only the swatch page can mention a withheld theme.
+pub spec fn are_files_for(verdicts: [Verdict], planned: Cascade?, files: [File]) -> Bool {
   themes = verdicts.filter_map(verdict => if verdict is :made(made) { made } else { none })
   (any file in files { exports.is_combined_sheet(file, themes) })
     and (any file in files { is_page(file, themes) })
     and (every made in themes { has_own_files(files, made) })
-    and every file in files { belongs(file, themes) }
+    and (planned is none or any file in files { is_sheet_for(file, planned) })
+    and every file in files { belongs(file, themes) or is_sheet_for(file, planned) }
+}
+
+spec fn is_sheet_for(file: File, planned: Cascade?) -> Bool {
+  planned is some(found) and exports.is_system_sheet(file, found)
 }
 
 spec fn is_page(file: File, themes: [Theme]) -> Bool {
@@ -33,11 +39,18 @@ spec fn belongs(file: File, themes: [Theme]) -> Bool {
     }
 }
 
-pub fn files_for(scales: [Scale], verdicts: [Verdict]) -> List<File> {
-  claim are_files_for(verdicts, result)
+pub fn files_for(scales: [Scale], verdicts: [Verdict], planned: Cascade?) -> List<File> {
+  claim are_files_for(verdicts, planned, result)
 
   themes = verdicts.filter_map(verdict => if verdict is :made(made) { made } else { none })
+  system_sheets: List<File> = if planned is some(found) {
+    [exports.system_sheet(found)]
+  } else {
+    []
+  }
+
   exports.style_sheets(themes)
+    + system_sheets
     + themes.map(exports.android_resources)
     + exports.apple_catalog(themes)
     + [swatches.page(scales, verdicts)]

@@ -11,7 +11,8 @@ type Reading { theme: Text, role: Text, color: Rgb }
 
 fn files_of(sample: RandomDesign, effort: Size) -> List<File> {
   given = design_file.parse(sample.text)
-  files_for(given.scales, given.briefs.map(brief => theme.make(brief, effort)))
+  verdicts = given.briefs.map(brief => theme.make(brief, effort))
+  files_for(given.scales, verdicts, cascade.plan(given.system, verdicts))
 }
 
 // Returns what's between the first `open` and the `close` after it.

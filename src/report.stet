@@ -1,4 +1,5 @@
 // Puts what became of each theme into words, for the terminal and the swatch page.
+import ./cascade { Cascade }
 import ./design { Brief, Demand, Pairing }
 import ./scale { Shade }
 import ./theme { Theme, Trouble }
@@ -30,6 +31,17 @@ pub fn withheld(brief: Brief, troubles: [Trouble]) -> Text {
   var text = "{brief.name}: withheld\n"
   for found in troubles { text.add("  {trouble(brief, found)}\n") }
   text
+}
+
+// Counts the colors of each part of system.css.
+pub fn system_sheet(planned: Cascade) -> Text {
+  colors = planned.usual.colors.size.with_noun("color", "colors")
+  var text = "system.css: {colors} from {planned.usual.brief.name}"
+  for block in planned.blocks {
+    text.add(", {block.roles.size.with_commas()} from {block.made.brief.name}")
+  }
+
+  text + "\n"
 }
 
 // Says where a role's color came from.
