@@ -13,6 +13,7 @@ let below = luminance(bg.r, bg.g, bg.b) + 0.05
 let contrast = max(above, below) / min(above, below)
 
 themes light, dark, high-contrast
+system light, dark: dark, contrast: high-contrast
 
 role page = pin slate 98, dark: pin slate 5, high-contrast: pin #ffffff
 role card = slate 100, dark: slate 15

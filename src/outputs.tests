@@ -2,15 +2,15 @@
 import json
 import ./design { Wish }
 import ./design_file
-import ./random_designs { RandomDesign, ThemePlan, model_contrast, random_design }
+import ./random_designs { SystemPlan, ThemePlan, model_contrast, random_design, random_system }
 import ./rgb { Rgb }
-import ./sample_designs { plenty }
+import ./sample_designs { plenty, preamble }
 
 // A color that a file gives for a role in a theme.
 type Reading { theme: Text, role: Text, color: Rgb }
 
-fn files_of(sample: RandomDesign, effort: Size) -> List<File> {
-  given = design_file.parse(sample.text)
+fn files_of(text: Str, effort: Size) -> List<File> {
+  given = design_file.parse(text)
   verdicts = given.briefs.map(brief => theme.make(brief, effort))
   files_for(given.scales, verdicts, cascade.plan(given.system, verdicts))
 }
@@ -115,7 +115,7 @@ test "every file gives the same color for a role, and so does each pairing's and
   seed: u64,
 ) {
   sample = random_design(seed)
-  files = files_of(sample, each(0, plenty))
+  files = files_of(sample.text, each(0, plenty))
   expect Set.of(files.map(file => file.path)).size == files.size
 
   readings = read_sheets(files)
@@ -182,7 +182,7 @@ test "the files have the closest colors that keep the design, for each theme tha
   seed: u64,
 ) {
   sample = random_design(seed)
-  readings = read_sheets(files_of(sample, plenty))
+  readings = read_sheets(files_of(sample.text, plenty))
   for plan in sample.themes {
     colors = readings.filter(reading => reading.theme == plan.name).map(reading => reading.color)
     choices = workable(sample.roles, plan)
@@ -194,9 +194,87 @@ test "the files have the closest colors that keep the design, for each theme tha
 }
 
 test "the random designs have plenty of themes of each kind, written and withheld" {
-  pages = List.filled_by(100, seed => sections(files_of(random_design(u64(seed)), plenty))).join([])
+  pages =
+    List.filled_by(100, seed => sections(files_of(random_design(u64(seed)).text, plenty))).join([])
   expect pages.count(((_, html)) => html.contains("withheld")) >= 20
   expect pages.count(((_, html)) => html.contains("moved from")) >= 20
   expect pages.count(((_, html)) => html.contains("tiles gaps")) >= 20
   expect pages.count(((_, html)) => html.contains("can be at most")) >= 20
+}
+
+// Returns the colors that a browser ends up with, if just these media features are true.
+fn browse(sheet: Str, features: [Str]) -> Map<Text, Rgb> {
+  var seen = Map<Text, Rgb>()
+  for at, rule in sheet.split_text("@media ").list() {
+    if at == 0 or rule.cut('{').0.trim().split_text(" and ").all(needed => features.has(needed)) {
+      for reading in read_rule("", rule) { seen[reading.role] = reading.color }
+    }
+  }
+
+  seen
+}
+
+// Tries system.css on each kind of visitor, and compares what they see with the themes' own sheets.
+fn check_system_sheet(files: [File], asked: SystemPlan) {
+  var own = Map<Text, Map<Text, Rgb>>()
+  for reading in read_sheets(files) {
+    own.get_or_insert(reading.theme, Map()).put(reading.role, reading.color)
+  }
+
+  found = files.first_where(file => file.path == "system.css")
+  expect (found is none) == not own.has(asked.usual)
+  sheet = found?.contents else return
+
+  dark = "(prefers-color-scheme: dark)"
+  more = "(prefers-contrast: more)"
+  visitors: List<(List<Str>, List<Str>)> = [
+    ([], []),
+    ([dark], ["dark"]),
+    ([more], ["contrast"]),
+    ([dark, more], ["dark-contrast", "contrast", "dark"]),
+  ]
+  for (features, best_first) in visitors {
+    names: List<Text> = best_first.filter_map(setting => asked.themes.get(setting))
+    expected = names.first_where(name => own.has(name)) else asked.usual
+    expect browse(sheet, features) == own[expected]
+  }
+
+  // No block is empty, and a usual color is repeated only where someone would miss it.
+  expect not sheet.contains("\{\n  }")
+  lines = sheet.lines()
+  for at, line in lines {
+    if line.starts_with("    ") and lines.has(line[2..]) {
+      shorter = lines[..at].join("\n") + "\n" + lines[at + 1..].join("\n")
+      expect browse(shorter, [dark, more]) != browse(sheet, [dark, more])
+    }
+  }
+}
+
+test "a system statement gives each visitor one whole theme, and changes no other file" (
+  seed: u64,
+) {
+  sample = random_design(seed)
+  asked = random_system(seed, sample.themes.map(plan => plan.name))
+  files = files_of("{sample.text}\n{asked.statement}", plenty)
+  check_system_sheet(files, asked)
+  expect files.filter(file => file.path != "system.css") == files_of(sample.text, plenty)
+}
+
+test "that's so however four themes share a role's color, and whichever are named or withheld" {
+  var text = "{preamble}\nthemes usual, a, b, c, broken\n"
+  for n in 0..24 {
+    (a, b, c) = (n % 2, n / 2 % 3, n / 6)
+    text.add("role r{n} = pin #000, a: pin #00{a}, b: pin #00{b}, c: pin #00{c}\n")
+  }
+
+  var asked = SystemPlan { statement: "system usual", usual: "usual", themes: Map() }
+  for (setting, own) in [("dark", "a"), ("contrast", "b"), ("dark-contrast", "c")] {
+    name = each("", "usual", "broken", own)
+    if name.is_empty() { continue }
+    asked.statement.add(", {setting}: {name}")
+    asked.themes[setting] = name
+  }
+
+  files = files_of("{text}pair r0 on r1 = 1, broken: 22\n{asked.statement}", plenty)
+  check_system_sheet(files, asked)
 }

@@ -19,6 +19,9 @@ pub data ThemePlan {
 pub data Need { foreground: Text, background: Text, needed: F64 }
 pub data PlainGap { role: Text, other: Text, needed: Int, direction: Text }
 
+// `themes` is by the setting's word.
+pub data SystemPlan { statement: Text, usual: Text, themes: Map<Text, Text> }
+
 // Some of these begin with another, or with a keyword, and each may name any kind of thing.
 const names: List<Text> = [
   "a", "a-b", "a2", "dark", "dark-", "on", "pin-up", "pair", "red", "gap", "from", "none", "darker",
@@ -85,6 +88,15 @@ pub fn random_design(seed: u64) -> RandomDesign {
   endings = ["\n", "\r\n", "\n\n", " // pair a on b = 1\n", "\n  // role a = pin #000\n"]
   text = lines.map(line => line + endings[rng.below(endings.size)]).join("")
   RandomDesign { text: if rng.below(2) == 0 { text } else { text.trim_end() }, roles, themes }
+}
+
+pub fn random_system(seed: u64, themes: [Text]) -> SystemPlan {
+  var rng = random.new(~seed)
+  usual = themes[rng.below(themes.size)]
+  settings = some_of(edit rng, ["dark", "contrast", "dark-contrast"], 3)
+  named = Map.of_pairs(settings.map(setting => (setting, themes[rng.below(themes.size)])))
+  parts = [usual] + named.map((setting, name) => "{setting}: {name}")
+  SystemPlan { statement: "system {listed(edit rng, parts)}", usual, themes: named }
 }
 
 fn random_color(edit rng: Rng) -> (Text, Rgb) {

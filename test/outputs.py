@@ -117,6 +117,32 @@ def check_gaps(text, theme, colors):
     return count
 
 
+def check_system_sheet(text, themes, report):
+    """Checks that each kind of visitor sees one whole theme, and that the report counts the colors."""
+    statement = re.search(r"^system ([\w-]+)(.*)", text, re.M)
+    assert (OUT / "system.css").exists() == bool(statement)
+    if not statement:
+        return
+    usual = statement[1]
+    named = {key: name for key, name in re.findall(r"([\w-]+): ([\w-]+)", statement[2]) if name in themes}
+    start, *rules = (OUT / "system.css").read_text().split("@media ")
+    assert start == (OUT / f"css/{usual}.css").read_text()
+
+    dark, more = "(prefers-color-scheme: dark)", "(prefers-contrast: more)"
+    settings = {dark: "dark", more: "contrast", f"{dark} and {more}": "dark-contrast"}
+    blocks = [(settings[rule.split(" {")[0]], css_colors(rule)) for rule in rules]
+    for matched in [], ["dark"], ["contrast"], ["dark", "contrast", "dark-contrast"]:
+        seen = css_colors(start)
+        for setting, colors in blocks:
+            if setting in matched:
+                seen.update(colors)
+        expected = [usual] + [named[setting] for setting in matched if setting in named]
+        assert seen == themes[expected[-1]], matched
+
+    counts = "".join(f", {len(colors):,} from {named[setting]}" for setting, colors in blocks)
+    assert report.endswith(f"\nsystem.css: {len(themes[usual]):,} colors from {usual}{counts}\n")
+
+
 def check(design, formula, expected_themes, exit_code=0):
     run = subprocess.run([os.environ["PROGRAM"], design, "out"], capture_output=True, text=True)
     assert run.returncode == exit_code, run.stderr
@@ -139,6 +165,7 @@ def check(design, formula, expected_themes, exit_code=0):
         assert samples[theme] == declared, theme
         heading = re.search(rf"^{theme}: .*?(?: and ([\d,]+) gaps?)? met$", run.stdout, re.M)
         assert f"{check_gaps(text, theme, colors):,}" == (heading[1] or "0"), theme
+    check_system_sheet(text, themes, run.stdout)
     return themes, run
 
 
@@ -200,6 +227,10 @@ complaint = check("large.design", wcag, ["dark", "light"], exit_code=1)[1].stder
 assert complaint.startswith("broken: withheld") and "text-7" in complaint, complaint
 assert len(complaint) < 300, complaint
 
+statement = "system light, dark: dark, contrast: light, dark-contrast: broken"
+Path("system.design").write_text(f"{large_design()}\n{statement}")
+assert check("system.design", wcag, ["dark", "light"], exit_code=1)[1].stderr == complaint
+
 Path("gaps.design").write_text(large_design_with_gaps())
 assert check("gaps.design", wcag, ["dark", "light"], exit_code=1)[1].stderr == complaint
 
@@ -213,6 +244,7 @@ themes, run = check(EXAMPLES / "apca.design", apca, ["dark", "light"])
 assert all(colors["button"] == "#7a3e9d" for colors in themes.values())
 assert os.listdir("out") == ["color-themes"]
 
-# That design has no gaps, so its report and files are what the last build before gaps gave.
+# That design has no gaps or system statement, so its report and files are what the last build
+# before gaps gave.
 written = run.stdout.encode() + b"".join(path.read_bytes() for path in sorted(OUT.rglob("*")) if path.is_file())
 assert hashlib.sha256(written).hexdigest() == "c50bf02d3a9139529d153e61ba9e827f03d2737ea74277d219a23fe3e43c808c"
