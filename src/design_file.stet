@@ -16,6 +16,13 @@ pub fn parse(text: Str) -> Design {
       and every brief in result.briefs { are_distinct(brief.roles.map(role => role.name)) }
   }
 
+  // system.css compares themes role by role, by position.
+  claim if succeeds {
+    every brief in result.briefs {
+      brief.roles.map(role => role.name) == result.briefs[0].roles.map(role => role.name)
+    }
+  }
+
   var draft = Draft { definitions: Definitions.new() }
   for statement in statements(text.trim_prefix("\u{feff}")) {
     var input = scan.new(statement.text, scan.Comments { line: "//" })

@@ -30,6 +30,7 @@ claim before output_folder.replace_in(_, files) {
   any design_file.parse(_) returned given {
     any outputs.files_for(_, verdicts, planned) returned _ {
       outputs.are_files_for(verdicts, planned, files)
+        and cascade.is_plan_for(given.system, verdicts, planned)
         and verdicts.size == given.briefs.size
         and every at, verdict in verdicts { verdict.is_about(given.briefs[at]) }
     }

@@ -42,15 +42,16 @@ spec fn belongs(file: File, themes: [Theme]) -> Bool {
 pub fn files_for(scales: [Scale], verdicts: [Verdict], planned: Cascade?) -> List<File> {
   claim are_files_for(verdicts, planned, result)
 
-  themes = verdicts.filter_map(verdict => if verdict is :made(made) { made } else { none })
-  system_sheets: List<File> = if planned is some(found) {
-    [exports.system_sheet(found)]
-  } else {
-    []
-  }
+  var files = theme_files(scales, verdicts)
+  if planned is some(found) { files.push(exports.system_sheet(found)) }
+  files
+}
 
+fn theme_files(scales: [Scale], verdicts: [Verdict]) -> List<File> {
+  claim are_files_for(verdicts, none, result)
+
+  themes = verdicts.filter_map(verdict => if verdict is :made(made) { made } else { none })
   exports.style_sheets(themes)
-    + system_sheets
     + themes.map(exports.android_resources)
     + exports.apple_catalog(themes)
     + [swatches.page(scales, verdicts)]
