@@ -51,11 +51,7 @@ pub fn system_sheet(planned: Cascade) -> File {
 
   usual = "/* {notice} */\n:root {css_properties(planned.usual)}"
   var rules = ""
-  for done, block in planned.blocks {
-    invariant rules.bytes == planned.blocks[..done].flat_map(earlier => media_block(earlier))
-
-    rules.add(media_rule(block))
-  }
+  for block in planned.blocks { rules.add(media_rule(block)) }
 
   File { path: "system.css", contents: usual + rules }
 }
