@@ -20,6 +20,7 @@ Then open out/color-themes/swatches.html.
     let contrast = max(above, below) / min(above, below)
 
     themes light, dark, high-contrast
+    system light, dark: dark, contrast: high-contrast
 
     role page = pin #ffffff, dark: slate 10
     role text = slate 15, dark: slate 95
@@ -44,6 +45,23 @@ After `=`, a role, a pair or a gap has its usual value first, and then any excep
 - **A gap is measured** in whole tones on the final colors, whatever the formula, and a tie passes. Only pure black and white are 0 and 100, so #f7f7f7 is 97 and #fefefe is 99.
 - **The formula** is the value named `contrast`, where more is better. It's given `fg.r`, `fg.g`, `fg.b`, `bg.r`, `bg.g` and `bg.b`, from 0 to 255. It can use `+ - * / ^`, `min`, `max`, `abs`, `sqrt`, `cbrt`, `ln`, `exp`, and `if … then … else …` with `<`, `<=`, `>` or `>=`.
 
+## Following a visitor's system settings
+
+    system light, dark: night, contrast: bold, dark-contrast: bold-night
+
+A design can have one `system` statement, anywhere below `themes`. It names the usual theme, and then a theme for any of these settings, in any order.
+
+| Setting | Media query |
+|-|-|
+| `dark` | `(prefers-color-scheme: dark)` |
+| `contrast` | `(prefers-contrast: more)` |
+| `dark-contrast` | those two, joined by `and` |
+
+The command then also writes system.css. It begins as the usual theme's own sheet does, and then has an `@media` block for each named setting, in the table's order, so later ones win. A block has the colors that differ from the usual theme's, and an empty one is left out. The report's last line counts them: `system.css: 3 colors from light, 2 from night`.
+
+- **Each visitor gets one whole theme.** Someone who wants both dark and more contrast matches every block, so the last block also puts back any usual color that an earlier one changed. Without `dark-contrast` they get the `contrast` theme, even if it's a light one.
+- **A withheld theme gets no block,** as if its setting weren't named. If the usual theme is withheld, there's no system.css and no line for it in the report.
+
 ## What it writes
 
 `rolecolors DESIGN FOLDER` replaces FOLDER/color-themes as a whole, and refuses to if you've added a file there. One that's added during a run can end up in FOLDER/.color-themes.tmp. Runs then stop, and say where it is, until you move it.
@@ -54,6 +72,7 @@ Each run makes color-themes anew, with the usual permissions. So set your own on
 |-|-|
 | css/THEME.css | `--color-button-label`, on `:root` |
 | themes.css | the same, on `[data-theme="THEME"]` |
+| system.css, if there's a `system` statement | the same, on `:root`, by the visitor's settings |
 | android/THEME/theme_colors.xml, to copy to res/values or res/values-night | `@color/theme_button_label` |
 | apple/Themes.xcassets | `Color("THEME/button-label")` |
 | swatches.html | shown with the pairings, gaps and scales |
@@ -71,8 +90,9 @@ The proofs start once the file's statements have been read, and end at the text 
 - **A pinned role has its color,** and every other role has a shade of its own scale. Growing the shades, including the one for `pin navy 40`, is only tested.
 - **The formula is evaluated correctly,** as a separate definition in src/formula_meaning.stet has it. Turning its text into steps, and so its precedence, is only tested.
 - **A theme is withheld for one of two reasons.** Either it names pairings and gaps of its own that no allowed colors can meet together, or the search has gone back on as many choices as `--effort` allows. A theme whose preferred shades already work, whichever way a tie goes, is never withheld. The command prints one message for each withheld theme before it writes anything. Their wording and figures, the roles that are named once the effort is spent, and the exit code are only tested.
-- **The style sheets and app files agree.** Each theme that's made is in all of them, and they hold exactly its roles' names and colors, between fixed text. None of them has a withheld theme.
+- **The style sheets and app files agree.** Apart from system.css, each theme that's made is in all of them, and they hold exactly its roles' names and colors, between fixed text. None of them has a withheld theme.
 - **So does the swatch page.** Somewhere after each such theme's heading, every role has a tile in its color, and every pairing and gap has a sample in its two colors, with both names. That these come before the next heading, that the figures under them are right, and that the page shows nothing else that's wrong, is only tested.
+- **system.css gives each visitor one whole theme:** that of the last setting which they match and whose theme is written, or else the usual one. It's written just when there's a `system` statement whose usual theme is made. No block is empty or a withheld theme's, and only the last repeats a usual color, for a role that an earlier block sets. The wording of the media queries, that no role or block comes twice, and the report's line are only tested.
 - **Just those files are handed over to be saved,** to the only function that can write. That removes no tree but its own draft, and no other file but its list of generated files and those that it has checked against that list. The check itself, and all else that it does on the disk, is only tested.
 
 **Checked on every run**
@@ -84,6 +104,7 @@ The proofs start once the file's statements have been read, and end at the text 
 - That the shades are the closest, and that a conflict names no innocent pairing or gap, against a search of every choice.
 - That other programs would read the files as we mean them. The tests read them all back for random designs, and test/outputs.py does so with Python's parsers and its own WCAG, APCA and tone formulas. No browser, Xcode or Android tool has opened them.
 - That the usual effort is enough to decide a design of texts on surfaces with one tight group of roles, or a palette like examples/product.design, and what the command reports and writes when its effort runs out.
-- That a design without gaps gives the same files and report as it did before there were gaps, on one example.
+- That a design without gaps or a `system` statement gives the same files and report as it did before there were either, on one example.
+- That a `system` statement changes no other file, on random designs.
 - That a crash, a disk error or a second run never leaves a mix of old and new files. A crash and an error are tried at each step, on disks that can swap two folders and on those that can't. On the second kind, a crash can leave no folder until the next run.
 - That your own files are kept, even one that's added at any step of a run which then crashes or meets a disk error.
