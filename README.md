@@ -83,25 +83,27 @@ A very tangled design can take more searching than `--effort N` allows. The repo
 
 ## How sure it is
 
-The proofs start once the file's statements have been read, and end at the text that's handed over to be saved. They say what a run gives if it finishes, not that it finishes.
+The proofs start once the design file's statements have been read, and end at the text that's handed over to be saved. Reading and saving are only tested, except where this list says more. The proofs say what a run gives if it finishes, not that it finishes.
 
 **Proved**
-- **Each theme is asked for just what was declared:** every role, every pairing and gap of a list, and that theme's exception or else the usual value. A hexadecimal color is read as exactly what its digits spell, and `pin navy` is the house color. That the reader records each statement as it was written, and that a gap declared twice counts twice, is only tested.
+- **Each theme is asked for just what was declared:** every role, pairing and gap, with that theme's exception or else the usual value. A hexadecimal color is exactly what its digits spell, and `pin navy` is the house color. That a gap declared twice counts twice is only tested.
 - **A pinned role has its color,** and every other role has a shade of its own scale. Growing the shades, including the one for `pin navy 40`, is only tested.
-- **The formula is evaluated correctly,** as a separate definition in src/formula_meaning.stet has it. Turning its text into steps, and so its precedence, is only tested.
-- **A theme is withheld for one of two reasons.** Either it names pairings and gaps of its own that no allowed colors can meet together, or the search has gone back on as many choices as `--effort` allows. A theme whose preferred shades already work, whichever way a tie goes, is never withheld. The command prints one message for each withheld theme before it writes anything. Their wording and figures, the roles that are named once the effort is spent, and the exit code are only tested.
-- **The style sheets and app files agree.** Apart from system.css, each theme that's made is in all of them, and they hold exactly its roles' names and colors, between fixed text. None of them has a withheld theme.
-- **So does the swatch page.** Somewhere after each such theme's heading, every role has a tile in its color, and every pairing and gap has a sample in its two colors, with both names. That these come before the next heading, that the figures under them are right, and that the page shows nothing else that's wrong, is only tested.
-- **system.css gives each visitor one whole theme:** that of the last setting which they match and whose theme is written, or else the usual one. It's written just when there's a `system` statement whose usual theme is made. No block is empty or a withheld theme's, and only the last repeats a usual color, for a role that an earlier block sets. The wording of the media queries, that no role or block comes twice, and the report's line are only tested.
-- **Just those files are handed over to be saved,** to the only function that can write. That removes no tree but its own draft, and no other file but its list of generated files and those that it has checked against that list. The check itself, and all else that it does on the disk, is only tested.
+- **The formula's arithmetic is right,** by a separate definition in src/formula_meaning.stet. Reading the formula, including which operator goes first, is only tested.
+- **A theme is withheld for one of two reasons.** Either no allowed colors can meet all the pairings and gaps that are named, or the search has used up its `--effort`. So a theme that could work may be withheld, but never one whose preferred shades already work, whichever way a tie goes.
+- **Each withheld theme gets one message,** before anything is written. Its wording and figures, that it names just the roles at fault, and the exit code are only tested. Once the effort runs out, it can name innocent roles or pairings and miss those at fault, as REVIEWS.md shows.
+- **The style sheets and app files agree.** Each theme that's made has its own sheet, its block in themes.css, and its Android and Apple files. Each gives exactly that theme's roles and colors. A withheld theme has none of them.
+- **The swatch page shows the same colors.** Below the heading of each theme that's made, every role has a tile in its color, and every pairing and gap has a sample in its two colors, with both names. That they're above the next theme's heading is only tested, as are the figures and all else on the page.
+- **system.css gives each visitor one whole theme:** that of the last setting which they match and whose theme is made, or else the usual one. The proof assumes that each block has the right media query for its setting, which is only tested. The file is written just when there's a `system` statement whose usual theme is made.
+- **system.css is kept short.** No block is empty or a withheld theme's. Only the last repeats a usual color, and only for a role that an earlier block sets. That no role or block comes twice is only tested, as are the report's counts.
+- **Just those files are handed over to be saved,** and no other part of the program writes a file. Saving deletes only its own draft, its list of generated files, and files that it has checked. The check is meant to pass only listed files and .DS_Store. It's only tested, as is all else that's done on the disk, so it isn't proved that your own files are kept.
 
 **Checked on every run**
-- Each pairing and each gap is measured again on the theme's final, rounded colors, so two roles with a gap never share a color. It's proved that no theme can be made without passing that check. Finding a color's tone, which all that's said of gaps rests on, is only tested.
+- Each pairing and each gap is measured again on the theme's final, rounded colors, so two roles with a gap never share a color. It's proved that no theme can be made without passing that check. If one failed it, the run would stop and write nothing. Gaps are measured in tones, and finding a color's tone is only tested.
 
 **Only tested**
 - Reading design files, on random ones whose meaning is known beforehand, and formulas, against a plain model on random ones.
 - That a contrast with a decimal comma is refused, and so is a usual value that doesn't come first.
-- That the shades are the closest, and that a conflict names no innocent pairing or gap, against a search of every choice.
+- That the shades are the closest, and that a conflict names no innocent pairing or gap, as long as the effort lasts. Both are compared with a search of every choice, on small designs.
 - That other programs would read the files as we mean them. The tests read them all back for random designs, and test/outputs.py does so with Python's parsers and its own WCAG, APCA and tone formulas. No browser, Xcode or Android tool has opened them.
 - That the usual effort is enough to decide a design of texts on surfaces with one tight group of roles, or a palette like examples/product.design, and what the command reports and writes when its effort runs out.
 - That a design without gaps or a `system` statement gives the same files and report as it did before there were either, on one example.
