@@ -1,5 +1,44 @@
 # Reviews
 
+## 2027-01-07, second review, of 63e53da
+
+One new bug: a plain design can take minutes. No pairing or gap was missed, no file was lost, and nothing panicked. The code hasn't changed since the first review, below, so its two bugs are still open.
+
+### Bug
+
+**3. Many texts on many surfaces take minutes with a fine scale, and still don't get the closest shades.**
+
+This prints a design with 40 texts on 20 surfaces, one `pair`, and no gaps or pins. Run it from the project's top.
+
+    echo "shades $(seq -s, 0 100)"
+    grep '^let' examples/harbor.design
+    echo 'color gray = #777777'
+    echo 'themes light, dark'
+    for i in $(seq 0 19); do echo "role s$i = gray $((100 - i%5*5)), dark: gray $((i%5*5))"; done
+    for i in $(seq 0 39); do echo "role t$i = gray $((20 + i%5*10)), dark: gray $((80 - i%5*10))"; done
+    echo "pair $(seq -s, -f t%g 0 39) on $(seq -s, -f s%g 0 19) = 4.5"
+
+- Right: the closest shades, in seconds. In light, texts stop at tone 45 and surfaces at 93, so the squared distances add up to 2,968. In dark they stop at 54 and 9, for 2,328. Python finds both in 0.1 s by trying every two such limits, and the program accepts those shades when they're pinned.
+- Did: printed nothing for 3 min 12 s at the usual effort, and exited with 0. Light has every surface at 99 or 100, for 3,592, which is just what `--effort 0` gives in under a second. Dark has 2,920. Both are further off than the usual scale's 3,400 and 2,500, though this scale has all of its shades. The report does say that closer shades may exist, so it's the time that makes this a bug.
+- It isn't only grays, or only this size. With nine house colors, a pinned page and four themes, 40 texts on 20 surfaces took 5 min, and 20 on 10 took 46 s. With the usual scale, 40 on 20 took 23 s. Other runs shared the machine's four cores during all of these.
+
+### For the owner to decide
+
+- **Should README.md say that `//` starts a comment even in a formula?** It only shows one on a line of its own. Someone who knows Python may write `let contrast = abs(fg.r - bg.r) // 10` to divide. The `// 10` is silently dropped, so every contrast is ten times too high, and a pairing that needs 12 passes with grays that are 5 tones apart.
+
+### What was tried
+
+The first review compared small designs with a search of every choice, and timed large ones. This one looked at middle-sized and dense designs, fine scales, and real disk errors.
+
+- 1,000 random designs of 8 to 22 roles and up to 101 shades, under WCAG, APCA and a signed formula, agree with a separate exact solver. The 272 that are made have the closest shades, the right list of moved roles and the right contrasts on the swatch page. In the 728 that are withheld, every conflict is real and has nothing to spare, the rest of the design can work, and each "at most" figure is right.
+- Rules 10 and 13 of NOTES.md: those designs give the same files and reports, byte for byte, as a build of 9520a77, from before `system`. The 392 without gaps also match 23717f9, from before gaps.
+- 120 palettes with layered surfaces and button states are all made, in 6 s at most. examples/product.design with a chart of 6 to 14 colors takes no longer. Some of both say that closer shades may exist, and some charts are withheld.
+- The shades of 6,000 house colors keep their hue to within 9 degrees, leaving out those that are nearly gray.
+- 4,578 runs had EIO, ENOSPC or EACCES injected into the built program, at each of its calls on files, once or from then on. The folder was always all old or all new, exit 0 always meant new, and the next run always cleared up.
+- 8,000 damaged copies of two examples gave no panic. Wherever a message named a word, its line and column pointed at that word.
+- The command line and its surroundings: a design from a pipe, odd folders and efforts, closed or full output, limits on file size and open files, a hard-linked copy of the output, and a list of generated files that has CR LF or is missing.
+- Still not tried: a browser, Xcode or an Android tool, since none was at hand.
+
 ## 2027-01-07, of 8be187a
 
 Two bugs, both in the report on a withheld theme once the effort runs out. No wrong color was written, no file was lost, and nothing panicked.
