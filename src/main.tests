@@ -625,6 +625,43 @@ test "a decimal point is read, and a comma before a theme's name needs no space"
   })
 }
 
+// The formula begins on line 2.
+fn pale_text_design(formula: Str) -> Text {
+  """
+    color gray = #777777
+    {formula}
+    themes light
+    role page = pin #ffffff
+    role text = gray 95
+    pair text on page = 12 // 12 points
+    """
+}
+
+test "a division that's written // is a mistake, and isn't dropped" with scenarios {
+  with_tool(() => {
+    write_file("slashes", pale_text_design("let contrast = abs(fg.r - bg.r) // 10"))
+    expect run_command("slashes out") == CommandResult {
+      exit_code: 2,
+      stderr: "rolecolors: line 2, column 33: divide with /, or put the comment on its own line\n",
+    }
+  })
+}
+
+test "other comments may have numbers, even in a formula" with scenarios {
+  with_tool(() => {
+    formula = """
+      // 10 steps of red make one point
+      let contrast = abs(fg.r - bg.r) // how far apart, out of 255
+        // 10 to a point
+        / 10
+      """
+    write_file("comments", pale_text_design(formula))
+    expect run_command("comments out") == CommandResult {
+      stdout: "light: 2 roles, 1 pairing met\n  text is gray 55, moved from 95\n",
+    }
+  })
+}
+
 test "someone else's file is never destroyed" with scenarios {
   path = each("out/color-themes/notes.txt", "out/color-themes/css/extra.css")
   has_run_before = each(false, true)
