@@ -1,6 +1,8 @@
+import random
 import tasks
 import ./design { Gap, Role }
 import ./random_designs { Need, PlainGap, ThemePlan, random_design }
+import ./sample_formulas { random_formula }
 
 const start = """
   color blue = #2457d6
@@ -12,6 +14,7 @@ const start = """
 
 const usual_first = "expected a theme's name and a colon, since the usual value comes first"
 const use_point = "write the contrast with a decimal point, not a comma"
+const use_slash = "divide with /, or put the comment on its own line"
 
 // Describes the mistake in lines that come after the five of `start`.
 fn complaint(lines: Str) -> Text { complaint_about_file("{start}\n{lines}") }
@@ -253,6 +256,35 @@ test "a decimal point is advised just where a contrast has a comma between two d
 test "a comma between digits still separates shades, and a formula's arguments" {
   expect parse("shades 10,90\n{start}\nlet x = max(4,5)")
     == parse("shades 10, 90\n{start}\nlet x = max(4, 5)")
+}
+
+test "no formula loses a number to //, and any other // in it starts a comment" (seed: u64) {
+  var rng = random.new(seed)
+  lines = random_formula(edit rng).lines().map(line => "let {line}")
+  text = "themes only\nrole page = pin #fff\n{lines.join("\n")}\n"
+  for at, byte in text.bytes {
+    line_start = (text[..at].find_last('\n') else -1) + 1
+    is_in_formula = text[line_start..at].starts_with("let") and text[line_start..at].contains("= ")
+    if byte != ' ' or not is_in_formula { continue }
+
+    // The line either goes on after the slashes, or is continued on the next.
+    (head, tail) = (text[..at], text[at..])
+    gap = ["", " ", "\t", " \t "][rng.below(4)]
+    place = scan.position(text, at)
+    refusal = "{place.line}:{place.column}: {use_slash}"
+    expect complaint_about_file("{head}//{gap}{rng.below(100)}{tail}") == refusal
+    expect complaint_about_file("{head}//{gap}{rng.below(100)}\n{tail}") == refusal
+    expect parse("{head}//{gap}by 10 // 10\n  //{gap}10\n{tail}") == parse(text)
+  }
+}
+
+test "that holds on a formula's later lines, but not before it or in other statements" {
+  expect complaint("let x = 1 + // é\n\n  // 3\n\t(fg.r // 2)") == "9:8: {use_slash}"
+  expect complaint("let x =\r  fg.r // 2") == "7:8: {use_slash}"
+  expect complaint("let x = fg.r //{each("", " x", " (2)", " -2", " .5", "/ 2")}") == "accepted"
+  expect complaint("let x = fg.r //\n  + 2") == "accepted"
+  expect complaint("let f(a) // 1 = 2\n  = // 2 parts\n  a + 1") == "accepted"
+  expect complaint("role let = blue 40 // 10\npair let on page = 12 // 10") == "accepted"
 }
 
 test "a design needs themes, roles and a formula" {
