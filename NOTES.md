@@ -34,6 +34,7 @@
 - A theme's gaps are listed in the order declared. One with no gaps has no heading for them on the swatch page.
 - A `system` statement may name the usual theme alone, and may name one theme several times.
 - A block of system.css has every color in which its theme differs from the usual one, even if an earlier block gives it too. Its roles are in the order declared, and the report counts the colors that it puts back.
+- A formula's text begins after the `=` of its `let`, so `let x = // 2 parts` has a comment.
 - A formula's expressions may nest about 500 deep.
 - The same design and effort always give the same files.
 - A withheld theme is reported on standard error, before anything is written, and on the swatch page. Conflicts that share a pairing or a gap may come to light one run at a time. If the effort runs out, the report can name more roles, pairings or gaps than are at fault.

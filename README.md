@@ -34,7 +34,7 @@ Then open out/color-themes/swatches.html.
 
     gap button-hover from button = 5 darker, dark: 5 lighter
 
-Declare each thing above where it's used. An indented line continues the one before. Names of colors, themes and roles have lower-case letters, digits and hyphens.
+Declare each thing above where it's used. An indented line continues the one before, and `//` starts a comment. Names of colors, themes and roles have lower-case letters, digits and hyphens.
 
 After `=`, a role, a pair or a gap has its usual value first, and then any exceptions for themes, as in `4.5, dark: 7`. If every theme has an exception, the usual value may stay or be left out. Numbers take a decimal point. A comma always separates values, so a needed contrast of `4,5` is refused, and `max(4,5)` in a formula is 5.
 
@@ -44,6 +44,7 @@ After `=`, a role, a pair or a gap has its usual value first, and then any excep
 - **A gap** keeps roles from ending up as one color. In `gap hover, pressed from button = 5 darker`, each role on the left is at least 5 tones below each on the right. `5 lighter` is at least 5 above, `5 apart` is either, and `none` asks for nothing, as in `5 apart, high-contrast: none`. The number is whole, from 1 to 100. The roles may have different house colors. Either may move unless it's pinned, and others may move with it. examples/product.design has a whole palette with gaps.
 - **A gap is measured** in whole tones on the final colors, whatever the formula, and a tie passes. Only pure black and white are 0 and 100, so #f7f7f7 is 97 and #fefefe is 99.
 - **The formula** is the value named `contrast`, where more is better. It's given `fg.r`, `fg.g`, `fg.b`, `bg.r`, `bg.g` and `bg.b`, from 0 to 255. It can use `+ - * / ^`, `min`, `max`, `abs`, `sqrt`, `cbrt`, `ln`, `exp`, and `if … then … else …` with `<`, `<=`, `>` or `>=`.
+- **Divide with one slash.** After part of a formula on the same line, `//` and then a digit is refused, as in `x // 10`, so put such a comment on its own line. Only a digit gives it away: `x // n` is `x` and a comment.
 
 ## Following a visitor's system settings
 
@@ -102,7 +103,7 @@ The proofs start once the design file's statements have been read, and end at th
 
 **Only tested**
 - Reading design files, on random ones whose meaning is known beforehand, and formulas, against a plain model on random ones.
-- That a contrast with a decimal comma is refused, and so is a usual value that doesn't come first.
+- That a contrast with a decimal comma is refused, and so is a usual value that doesn't come first, or `//` before a digit in a formula.
 - That the shades are the closest, and that a conflict names no innocent pairing or gap, as long as the effort lasts. Both are compared with a search of every choice, on small designs.
 - That other programs would read the files as we mean them. The tests read them all back for random designs, and test/outputs.py does so with Python's parsers and its own WCAG, APCA and tone formulas. No browser, Xcode or Android tool has opened them.
 - That the usual effort is enough to decide a design of texts on surfaces with one tight group of roles, or a palette like examples/product.design, and what the command reports and writes when its effort runs out.

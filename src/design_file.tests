@@ -267,10 +267,10 @@ test "no formula loses a number to //, and any other // in it starts a comment" 
     is_in_formula = text[line_start..at].starts_with("let") and text[line_start..at].contains("= ")
     if byte != ' ' or not is_in_formula { continue }
 
-    // The line either goes on after the slashes, or is continued on the next.
-    (head, tail) = (text[..at], text[at..])
+    // After a division sign the space is kept, since `///` starts a comment at its first slash.
+    (head, tail) = (text[..if text[at - 1] == '/' { at + 1 } else { at }], text[at..])
     gap = ["", " ", "\t", " \t "][rng.below(4)]
-    place = scan.position(text, at)
+    place = scan.position(text, head.size)
     refusal = "{place.line}:{place.column}: {use_slash}"
     expect complaint_about_file("{head}//{gap}{rng.below(100)}{tail}") == refusal
     expect complaint_about_file("{head}//{gap}{rng.below(100)}\n{tail}") == refusal

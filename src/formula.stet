@@ -11,6 +11,7 @@ import ./rgb { Rgb }
 const inputs: List<Text> = ["fg.r", "fg.g", "fg.b", "bg.r", "bg.g", "bg.b"]
 
 const keywords: List<Text> = ["if", "then", "else"]
+const blanks = ascii_set(" \t")
 const letters = ascii_set_where(c => c is 'a'..='z' | 'A'..='Z' | '_')
 const word_characters = ascii_set_where(c => letters.has(c) or c is '0'..='9' | '.')
 
@@ -81,6 +82,7 @@ pub fn Definitions.read(edit self, edit input: Scanner) {
   }
 
   input.expect_token("=")
+  refuse_double_slash(input)
   compiler.expression(edit input) catch TooDeep(_) { fail input.error("this is nested too deeply") }
 
   if parameter_count == 0 {
@@ -89,6 +91,20 @@ pub fn Definitions.read(edit self, edit input: Scanner) {
   } else {
     @names[name] = Meaning { step: :call(@functions.size), argument_count: parameter_count }
     @functions.push(Function { parameter_count, steps: compiler.steps })
+  }
+}
+
+// Python divides with `//`. Here it starts a comment, which would silently drop the divisor.
+fn refuse_double_slash(input: Scanner) {
+  var line_start = input.offset()
+  for line in input.rest.split('\n') {
+    (terms, comment) = line.cut_text("//")
+    if not terms.is_blank() and comment?.trim_chars(blanks).get(0) is some('0'..='9') {
+      advice = "divide with /, or put the comment on its own line"
+      fail input.error_at(line_start + terms.size, advice)
+    }
+
+    line_start += line.size + 1
   }
 }
 
