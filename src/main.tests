@@ -192,6 +192,68 @@ fn run_design(lines: [Str]) -> CommandResult {
   run_command("team.design out")
 }
 
+// Series s1, s2 and so on, which all have to be told apart.
+fn chart(count: Int, pairing: Str) -> Text {
+  series = List.filled_by(count, at => "s{at + 1}")
+  var lines: List<Text> = series.map(role => "role {role} = gray")
+  lines.push("pair {series.join(", ")} on {pairing}")
+  for at in 1..count {
+    lines.push("gap {series[at]} from {series[..at].join(", ")} = 10 apart")
+  }
+
+  lines.join("\n")
+}
+
+const white_page = "themes light\nrole page = pin #ffffff"
+
+// No three colors have 4.7 on each other.
+const badge = """
+  role badge = gray
+  role badge-edge = gray
+  role badge-label = gray
+  pair badge-label on badge, badge-edge = 4.7
+  pair badge-edge on badge = 4.7
+  """
+
+const badge_conflict = "these can't all be met: "
+  + "badge-label on badge needs 4.7; badge-label on badge-edge needs 4.7; "
+  + "badge-edge on badge needs 4.7"
+
+// Checks that the last run withheld its theme for these reasons, and that the page gives them too.
+fn expect_withheld(ended: CommandResult, reasons: [Text]) {
+  stderr = "light: withheld\n" + reasons.map(reason => "  {reason}\n").join("")
+  expect ended == CommandResult { exit_code: 1, stderr }
+
+  items = reasons.map(reason => "<li>{reason.replace("'", "&#39;")}</li>\n").join("")
+  expect written("swatches.html") is some(page) and page.contains("<ul>\n{items}</ul>")
+}
+
+fn no_shades_for(roles_named: Str) -> Text {
+  "no shades were found for {roles_named}: a higher --effort searches longer"
+}
+
+test "a chart that uses up the effort doesn't hide a badge that can't work" with scenarios {
+  set_time_limit(120s)
+  effort = each("", "--effort 0")
+  with_tool(() => {
+    write_file("site", "{preamble}\n{white_page}\n{chart(9, "page = 1.5")}\n{badge}")
+    expect_withheld(run_command("site out {effort}"), [
+      badge_conflict,
+      no_shades_for("s1, s2, s3, s4, s5, s6, s7, s8, s9"),
+    ])
+  })
+}
+
+test "nor does the badge hide a chart that can't work" with scenarios {
+  set_time_limit(120s)
+  with_tool(() => {
+    expect_withheld(run_design([white_page, badge, chart(10, "page = 1.5")]), [
+      badge_conflict,
+      no_shades_for("s1, s2, s3, s4, s5, s6, s7, s8, s9, s10"),
+    ])
+  })
+}
+
 test "gaps are met with the pairings, and counted in the themes that have any" with scenarios {
   with_tool(() => {
     ended = run_design([
