@@ -1,4 +1,6 @@
-import ./sample_designs { design_of, theme_of }
+import random
+import ./design_file
+import ./sample_designs { design_of, plenty, theme_of }
 
 fn refusal(lines: [Str], effort: Size) -> Text {
   verdict = theme.make(design_of(["themes only"] + lines).briefs[0], effort)
@@ -105,4 +107,63 @@ test "a search that ran out of effort says so, and where" {
   expect refusal(lines, 0)
     == "only: withheld\n  no shades were found for a, b, c, d, e, f: a higher --effort searches longer\n"
   expect refusal(lines, 1_000_000).contains("these can't all be met")
+}
+
+// Returns a theme with a few knots of roles that compete for five grays. Some share a page.
+fn knotted_brief(seed: u64) -> Brief {
+  var rng = random.new(seed)
+  var lines: List<Text> = [
+    "let contrast = abs(fg.g - bg.g)",
+    "shades 0, 25, 50, 75, 100",
+    "color gray = #777",
+    "themes only",
+    "role page = {["gray 100", "pin #fff"][rng.below(2)]}",
+  ]
+  for knot in 0..rng.between(2, 3) {
+    roles = List.filled_by(rng.between(4, 7), at => "r{knot}-{at}")
+    for at, role in roles {
+      lines.push("role {role} = gray {rng.below(101)}")
+      if rng.below(4) == 0 { lines.push("pair {role} on page = 50") }
+      for other in roles[..at] {
+        match rng.below(8) {
+          0 => {}
+          1..=4 => lines.push("gap {role} from {other} = {[25, 25, 50][rng.below(3)]} apart")
+          else => lines.push("pair {role} on {other} = {[50, 50, 100][rng.below(3)]}")
+        }
+      }
+    }
+  }
+
+  design_file.parse(lines.join("\n")).briefs[0]
+}
+
+// A theme that's made is proved to meet all that's asked of it, so this needs no model.
+fn can_work_with(brief: Brief, is_kept: fn(Demand) -> Bool) -> Bool {
+  pairings = brief.pairings.filter(pairing => is_kept(:pairing(pairing)))
+  gaps = brief.gaps.filter(gap => is_kept(:gap(gap)))
+  theme.make(Brief { ..brief, pairings, gaps }, plenty) is :made(_)
+}
+
+// Returns what follows `start` on each line of a report that has it.
+fn lines_after(text: Str, start: Str) -> List<Text> {
+  text.lines().filter_map(line => line.cut_text(start).1.map(rest => "{rest}"))
+}
+
+test "at any effort, a theme can work without what its report names" (seed: u64) {
+  set_time_limit(120s)
+  brief = knotted_brief(seed)
+  for effort in [0, 1, 3, 10, 30, plenty] {
+    :withheld(_, troubles) = theme.make(brief, effort) else continue
+    text = withheld(brief, troubles)
+    listed = lines_after(text, "can't all be met: ").flat_map(line => line.split_text("; ").list())
+    unplaced = lines_after(text, "no shades were found for ")
+      .flat_map(line => line.cut(':').0.split_text(", ").list())
+
+    expect can_work_with(brief, demand => {
+      wording = need(brief, demand)
+      not listed.has(wording)
+        and not text.contains("  {wording}, but")
+        and not wording.words().any(word => unplaced.has(word))
+    })
+  }
 }

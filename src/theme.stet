@@ -58,6 +58,9 @@ pub fn make(brief: Brief, effort: Size) -> Verdict {
       }
   }
 
+  // Whatever the effort, all that isn't named can be met.
+  claim if result is :withheld(_, troubles) { cover_the_fault(brief, troubles) }
+
   // If the preferred shades work, it's made however little effort is allowed.
   claim if needs_no_moves(brief) { result is :made(_) }
 

@@ -65,6 +65,31 @@ spec fn is_fair(brief: Brief, found: Trouble) -> Bool {
   }
 }
 
+// Says that some colors which the roles may have meet every pairing and gap that isn't named.
+spec fn cover_the_fault(brief: Brief, troubles: [Trouble]) -> Bool {
+  any colors: List<Rgb> { meet_the_rest(brief, troubles, colors) }
+}
+
+spec fn meet_the_rest(brief: Brief, troubles: [Trouble], colors: [Rgb]) -> Bool {
+  grants_all(brief, colors) and every demand: Demand {
+    if asks_for(brief, demand) {
+      meets(brief, demand, colors) or any found in troubles { names(found, demand) }
+    }
+  }
+}
+
+spec fn names(found: Trouble, demand: Demand) -> Bool {
+  match found {
+    :out_of_reach(pairing, _) => identical(demand, Demand.pairing(pairing))
+    :too_narrow(gap, _) => identical(demand, Demand.gap(gap))
+    :conflict(demands) => any one in demands { identical(demand, one) }
+    :undecided(roles) => match demand {
+      :pairing(pairing) => roles.has(pairing.foreground) or roles.has(pairing.background)
+      :gap(gap) => roles.has(gap.role) or roles.has(gap.other)
+    }
+  }
+}
+
 // Says that a color is the pin, or a shade that's as near as any to the preferred tone.
 spec fn is_preferred(wish: Wish, color: Rgb) -> Bool {
   match wish {
