@@ -8,7 +8,7 @@
 1. In a theme that's written, every pairing has the contrast that we asked for, measured on the very colors in the files.
 2. A color that we pinned is never changed.
 3. Every file gives the same value for a role in a theme, even after a run that was cut short.
-4. A theme that can't work is left out of every file, and we're told which roles are at fault. The other themes are still written.
+4. A theme that can't work is left out of every file, and its report covers what's at fault, at any effort: the rest can work once we take out the listed pairings and gaps, and those of roles for which no shades were found. The other themes are still written.
 5. A role gets a shade of its own color, and doesn't leave the shade that we prefer without need.
 6. A run never destroys a file that we put there ourselves.
 7. A needed contrast that we write with a decimal comma is always refused, and never read as some other number.

@@ -80,7 +80,7 @@ Each run makes color-themes anew, with the usual permissions. So set your own on
 
 It exits with 0 if every theme was written, 1 if any was withheld, 2 for a mistake in the design or the command line, and 3 if it couldn't write.
 
-A very tangled design can take more searching than `--effort N` allows. The report then says so, and the theme is either readable but perhaps not the closest, or withheld if no answer was found.
+A very tangled design can take more searching than `--effort N` allows. The report then says so, and the theme is either readable but perhaps not the closest, or withheld if no answer was found. At any effort, a withheld theme's report covers what's at fault: the theme can work without the pairings and gaps that it lists, and those of the roles for which no shades were found.
 
 ## How sure it is
 
@@ -91,7 +91,7 @@ The proofs start once the design file's statements have been read, and end at th
 - **A pinned role has its color,** and every other role has a shade of its own scale. Growing the shades, including the one for `pin navy 40`, is only tested.
 - **The formula's arithmetic is right,** by a separate definition in src/formula_meaning.stet. Reading the formula, including which operator goes first, is only tested.
 - **A theme is withheld for one of two reasons.** Either no allowed colors can meet all the pairings and gaps that are named, or the search has used up its `--effort`. So a theme that could work may be withheld, but never one whose preferred shades already work, whichever way a tie goes.
-- **Each withheld theme gets one message,** before anything is written. Its wording and figures, that it names just the roles at fault, and the exit code are only tested. Once the effort runs out, it can name innocent roles or pairings and miss those at fault, as REVIEWS.md shows.
+- **Each withheld theme gets one message,** before anything is written. Its wording and figures, and the exit code, are only tested.
 - **The style sheets and app files agree.** Each theme that's made has its own sheet, its block in themes.css, and its Android and Apple files. Each gives exactly that theme's roles and colors. A withheld theme has none of them.
 - **The swatch page shows the same colors.** Below the heading of each theme that's made, every role has a tile in its color, and every pairing and gap has a sample in its two colors, with both names. That they're above the next theme's heading is only tested, as are the figures and all else on the page.
 - **system.css gives each visitor one whole theme:** that of the last setting which they match and whose theme is made, or else the usual one. The proof assumes that each block has the right media query for its setting, which is only tested. The file is written just when there's a `system` statement whose usual theme is made.
@@ -100,6 +100,7 @@ The proofs start once the design file's statements have been read, and end at th
 
 **Checked on every run**
 - Each pairing and each gap is measured again on the theme's final, rounded colors, so two roles with a gap never share a color. It's proved that no theme can be made without passing that check. If one failed it, the run would stop and write nothing. Gaps are measured in tones, and finding a color's tone is only tested.
+- For a withheld theme, colors are found and measured for every pairing and gap that isn't blamed, either by name or through a role for which no shades were found. It's proved that no theme can be withheld without passing that check, at any effort. That the report and the swatch page then name all that was blamed is only tested.
 
 **Only tested**
 - Reading design files, on random ones whose meaning is known beforehand, and formulas, against a plain model on random ones.

@@ -1,4 +1,4 @@
-// Explains why a puzzle has no answer.
+// Finds an answer to as much of a puzzle as it can, and what stands in the way of the rest.
 import ./puzzle { Costs, Rule, is_answer, is_choice }
 import ./solver
 
@@ -11,33 +11,68 @@ pub spec fn is_conflict(costs: [Costs], rules: [Rule], chosen: [Int]) -> Bool {
   }
 }
 
-// Returns sets of rules that can't be met together, as positions in `rules`. No two sets overlap.
-// Unless the effort runs out, each set needs every one of its rules to be a conflict, and the rules
-// outside them can all be met.
-pub fn find(costs: [Costs], rules: [Rule], effort: Size) -> List<List<Int>> {
-  claim every conflict in result { is_conflict(costs, rules, conflict) }
-  claim if solver.any_answer(costs, rules, effort) returns :impossible { not result.is_empty() }
+// Rules are given by their positions.
+pub data Findings {
+  conflicts: List<List<Int>>,  // sets of rules that can't be met together, of which none overlap
+  undecided: List<Int>,        // the roles that the effort didn't last for
+  rest: List<Int>,             // the rules that are in no conflict, and on none of those roles
+  options: List<Int>,          // an answer to those rules
+}
+
+pub spec fn Findings.accounts_for(self, at: Int, rule: Rule) -> Bool {
+  @rest.has(at)
+    or (any conflict in @conflicts { conflict.has(at) })
+    or @undecided.has(rule.first)
+    or @undecided.has(rule.second)
+}
+
+// Sets rules aside until it has an answer to the rest. Unless the effort runs out, each conflict
+// needs every one of its rules.
+pub fn find(costs: [Costs], rules: [Rule], effort: Size) -> Findings {
+  claim every conflict in result.conflicts { is_conflict(costs, rules, conflict) }
+  claim every at, rule in rules { result.accounts_for(at, rule) }
+  claim result.undecided.is_empty() or solver.Search.spend_effort.calls.size > effort
+  claim every picks: List<Int> {
+    if is_answer(picks, costs, rules) and solver.are_cheapest(picks) {
+      result.conflicts.is_empty() and result.undecided.is_empty()
+    }
+  }
 
   // A rule that nothing can meet is a conflict by itself, which takes no search to see.
-  var conflicts = List<List<Int>>(), rest = List<Int>()
+  var found = Findings { conflicts: [], undecided: [], rest: [], options: [] }
   for at, rule in rules {
-    invariant every conflict in conflicts { is_conflict(costs, rules, conflict) }
-    invariant if conflicts.is_empty() { rest == range_list(0, at) }
+    invariant every conflict in found.conflicts { is_conflict(costs, rules, conflict) }
+    invariant every earlier in 0..at { found.accounts_for(earlier, rules[earlier]) }
 
     is_hopeless = rule.forward.all(fitting => fitting.is_empty())
-    if is_hopeless { conflicts.push([at]) } else { rest.push(at) }
+    if is_hopeless { found.conflicts.push([at]) } else { found.rest.push(at) }
   }
 
-  while is_impossible(costs, rules, rest, effort) {
-    invariant every conflict in conflicts { is_conflict(costs, rules, conflict) }
-    invariant if conflicts.is_empty() { identical(rest.map(at => rules[at])[..], rules) }
+  loop {
+    invariant every conflict in found.conflicts { is_conflict(costs, rules, conflict) }
+    invariant every at, rule in rules { found.accounts_for(at, rule) }
 
-    conflict = shrink(costs, rules, rest, effort)
-    rest.retain(at => not conflict.has(at))
-    conflicts.push(conflict)
+    match solver.any_answer(costs, found.rest.map(at => rules[at]), effort) {
+      :found(options) => {
+        conflicts = found.conflicts.sorted()
+        return Findings {
+          conflicts,
+          undecided: found.undecided.sorted(),
+          rest: found.rest,
+          options,
+        }
+      }
+      :impossible => {
+        conflict = shrink(costs, rules, found.rest, effort)
+        found.rest.retain(at => not conflict.has(at))
+        found.conflicts.push(conflict)
+      }
+      :undecided(roles) => {
+        found.rest.retain(at => not roles.has(rules[at].first) and not roles.has(rules[at].second))
+        found.undecided.extend(roles)
+      }
+    }
   }
-
-  conflicts.sorted()
 }
 
 fn is_impossible(costs: [Costs], rules: [Rule], chosen: [Int], effort: Size) -> Bool {

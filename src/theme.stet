@@ -41,7 +41,7 @@ pub type Trouble =
   | out_of_reach(Pairing, best: F64?)  // `best` is none if the formula never gives a number
   | too_narrow(Gap, widest: Int)       // this gap can't be met even alone
   | conflict(List<Demand>)             // each can be met, but not all at once
-  | undecided(roles: List<Int>)        // the effort ran out before any answer was found
+  | undecided(roles: List<Int>)        // the effort ran out before these had any shades
 
 pub fn make(brief: Brief, effort: Size) -> Verdict {
   // The theme answers to the whole brief, with no pairing, gap or pin left out.
@@ -49,13 +49,13 @@ pub fn make(brief: Brief, effort: Size) -> Verdict {
 
   // A theme is withheld only if the demands that are named can't be met, or the effort is spent.
   claim if result is :withheld(named, troubles) {
-    identical(named, brief)
-      and not troubles.is_empty()
-      and if troubles is [:undecided(roles)] {
+    identical(named, brief) and not troubles.is_empty() and every found in troubles {
+      if found is :undecided(roles) {
         not roles.is_empty() and solver.Search.spend_effort.calls.size > effort
       } else {
-        every found in troubles { is_fair(brief, found) }
+        is_fair(brief, found)
       }
+    }
   }
 
   // Whatever the effort, all that isn't named can be met.
@@ -75,21 +75,39 @@ pub fn make(brief: Brief, effort: Size) -> Verdict {
     is_answer(favorites, costs, rules) and solver.are_cheapest(favorites)
   }
 
-  match solver.any_answer(costs, rules, effort) {
-    :found(first) => {
-      improved = solver.improve(costs, rules, first, effort)
-      :made(checked(brief, improved.options, improved.is_cheapest))
-    }
-    :undecided(roles) => :withheld(brief, [:undecided(roles)])
-    :impossible => {
-      found = conflicts.find(costs, rules, effort)
-      prove every conflict in found { are_at_fault(brief, conflict.map(at => demands[at])) } by {
-        conflict_is_at_fault(brief, demands, options, costs, rules, conflict)
-      }
+  found = conflicts.find(costs, rules, effort)
+  if found.conflicts.is_empty() and found.undecided.is_empty() {
+    improved = solver.improve(costs, rules, found.options, effort)
+    colors = checked_colors(brief, demands, improved.options)
+    return :made(Theme { brief, colors, is_closest: improved.is_cheapest })
+  }
 
-      :withheld(brief, found.map(conflict => trouble(brief, conflict.map(at => demands[at]))))
+  prove every conflict in found.conflicts {
+    are_at_fault(brief, conflict.map(at => demands[at]))
+  } by {
+    conflict_is_at_fault(brief, demands, options, costs, rules, conflict)
+  }
+
+  var troubles = found.conflicts.map(conflict => trouble(brief, conflict.map(at => demands[at])))
+  if not found.undecided.is_empty() { troubles.push(:undecided(copy found.undecided)) }
+
+  // These colors aren't written, but they show that nothing else is at fault.
+  _colors = checked_colors(brief, found.rest.map(at => demands[at]), found.options)
+  prove every conflict in found.conflicts {
+    every at in conflict {
+      any named in troubles { names(named, demands[at]) }
     }
   }
+
+  prove every at, demand in demands {
+    meets(brief, demand, _colors) or any named in troubles { names(named, demand) }
+  } by {
+    prove found.accounts_for(at, rules[at])
+    cases found.rest.has(at)
+  }
+
+  prove meet_the_rest(brief, troubles, _colors)
+  :withheld(brief, troubles)
 }
 
 fn rules_for(
@@ -129,26 +147,28 @@ fn rule_for_gap(gap: Gap, options: [List<Option>], costs: [Costs]) -> Rule {
 
 // Turns the solver's picks into colors, and measures those again. So the contrasts and the gaps
 // don't depend on the solver or the meter being right.
-fn checked(brief: Brief, picks: [Int], is_closest: Bool) -> Theme {
-  claim identical(result.brief, brief)
+fn checked_colors(brief: Brief, demands: [Demand], picks: [Int]) -> List<Rgb> {
+  claim grants_all(brief, result)
+  claim every demand in demands { meets(brief, demand, result) }
 
   var colors = List<Rgb>()
   for at, role in brief.roles { colors.push(options_for(role.wish)[picks[at]].color) }
 
-  for pairing in brief.pairings {
-    contrast = brief.formula.contrast(colors[pairing.foreground], colors[pairing.background])
-    if not (contrast is some(found) and found >= pairing.needed) {
-      panic("the solver missed a pairing")
+  for demand in demands {
+    match demand {
+      :pairing(pairing) => {
+        contrast = brief.formula.contrast(colors[pairing.foreground], colors[pairing.background])
+        if not (contrast is some(found) and found >= pairing.needed) {
+          panic("the solver missed a pairing")
+        }
+      }
+      :gap(gap) => if gap.measure(colors[gap.role], colors[gap.other]) < gap.needed {
+        panic("the solver missed a gap")
+      }
     }
   }
 
-  for gap in brief.gaps {
-    if gap.measure(colors[gap.role], colors[gap.other]) < gap.needed {
-      panic("the solver missed a gap")
-    }
-  }
-
-  Theme { brief, colors, is_closest }
+  colors
 }
 
 type Option { color: Rgb, cost: Int }
@@ -170,6 +190,7 @@ fn options_for(wish: Wish) -> List<Option> {
 
 fn trouble(brief: Brief, blamed: [Demand]) -> Trouble {
   claim if are_at_fault(brief, blamed) { is_fair(brief, result) }
+  claim every demand in blamed { names(result, demand) }
 
   match blamed {
     [:pairing(pairing)] => :out_of_reach(pairing, best_contrast(brief, pairing))
