@@ -244,6 +244,17 @@ test "a chart that uses up the effort doesn't hide a badge that can't work" with
   })
 }
 
+test "that holds even if they share a page that may move" with scenarios {
+  set_time_limit(120s)
+  with_tool(() => {
+    page = "themes light\nrole page = gray 100"
+    expect_withheld(run_design([page, chart(9, "page = 1.5"), badge, "pair badge on page = 1.5"]), [
+      badge_conflict,
+      no_shades_for("page, s1, s2, s3, s4, s5, s6, s7, s8, s9, badge"),
+    ])
+  })
+}
+
 test "nor does the badge hide a chart that can't work" with scenarios {
   set_time_limit(120s)
   with_tool(() => {

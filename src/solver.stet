@@ -32,7 +32,19 @@ pub fn any_answer(costs: [Costs], rules: [Rule], effort: Size) -> Outcome {
 
   var search = Search.new(costs, rules, :any, effort)
   if search.run(Int.max_value()) is some(answer) { return :found(answer.options()) }
-  if search.was_cut_short() { :undecided(search.unfinished.keys().sorted()) } else { :impossible }
+  if not search.was_cut_short() { return :impossible }
+
+  // The effort may have gone on roles that can work, before the search came to one that can't.
+  roles = search.unfinished.keys().sorted()
+  for role in roles {
+    invariant every picks: List<Int> {
+      if is_answer(picks, costs, rules) { is_live(picks, search.links, search.open) }
+    }
+
+    if search.is_stuck(role) { return :impossible }
+  }
+
+  :undecided(roles)
 }
 
 pub spec fn are_cheapest(picks: [Int]) -> Bool {
@@ -248,6 +260,28 @@ fn Search.ranked_options(edit self, role: Int, group: [Int]) -> List<(Int, Int)>
   }
 
   ranked.sorted()
+}
+
+// Returns whether each of the role's options would leave some role with none.
+fn Search.is_stuck(edit self, role: Int) -> Bool {
+  claim @open == old @open and @trail == old @trail
+  claim every picks: List<Int> {
+    if is_live(picks, @links, @open) { not result }
+  }
+
+  mark = @trail.size
+  for option in copy @open[role] {
+    invariant @open == old @open and @trail == old @trail
+    invariant every picks: List<Int> {
+      if is_live(picks, @links, @open) { _rest.holds(picks[role]) }
+    }
+
+    is_workable = @choose(role, option)
+    @undo(mark)
+    if is_workable { return false }
+  }
+
+  true
 }
 
 // Each role costs at least as much as its favorite, and where two favorites clash, one has to give
