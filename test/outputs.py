@@ -143,8 +143,8 @@ def check_system_sheet(text, themes, report):
     assert report.endswith(f"\nsystem.css: {len(themes[usual]):,} colors from {usual}{counts}\n")
 
 
-def check(design, formula, expected_themes, exit_code=0):
-    run = subprocess.run([os.environ["PROGRAM"], design, "out"], capture_output=True, text=True)
+def check(design, formula, expected_themes, exit_code=0, seconds=None):
+    run = subprocess.run([os.environ["PROGRAM"], design, "out"], capture_output=True, text=True, timeout=seconds)
     assert run.returncode == exit_code, run.stderr
     themes = read_themes()
     assert sorted(themes) == expected_themes, sorted(themes)
@@ -214,6 +214,20 @@ def tangled_design():
     return "\n".join(lines)
 
 
+def texts_on_surfaces(houses, surfaces, texts, needed):
+    """Returns a design with every tone as a shade. A role is a house color's position and a tone in light."""
+    lines = re.findall(r"^let .*", (EXAMPLES / "harbor.design").read_text(), re.M)
+    lines.append("shades " + ", ".join(map(str, range(101))))
+    lines += [f"color c{n} = {house}" for n, house in enumerate(houses)]
+    lines.append("themes light, dark")
+    names = {}
+    for kind, roles in ("surface", surfaces), ("text", texts):
+        lines += [f"role {kind}{at} = c{n} {tone}, dark: c{n} {100 - tone}" for at, (n, tone) in enumerate(roles)]
+        names[kind] = ", ".join(f"{kind}{at}" for at in range(len(roles)))
+    lines.append(f"pair {names['text']} on {names['surface']} = {needed}")
+    return "\n".join(lines)
+
+
 # The two formulas above give the published values.
 assert round(wcag("#767676", "#ffffff"), 2) == 4.54
 assert (round(apca("#888888", "#ffffff"), 2), round(apca("#ffffff", "#888888"), 2)) == (63.06, 68.54)
@@ -239,6 +253,22 @@ check(EXAMPLES / "product.design", wcag, ["dark", "high-contrast", "high-contras
 Path("tangled.design").write_text(tangled_design())
 _, run = check("tangled.design", wcag, ["only"])
 assert "closer shades may exist" in run.stdout, run.stdout
+
+# These take a second or two. The limit leaves room for a slow, busy machine.
+PATIENCE = 30
+
+surfaces = [100 - n % 5 * 5 for n in range(20)]
+texts = [20 + n % 5 * 10 for n in range(40)]
+Path("plain.design").write_text(texts_on_surfaces(["#777777"], [(0, t) for t in surfaces], [(0, t) for t in texts], 4.5))
+themes, run = check("plain.design", wcag, ["dark", "light"], seconds=PATIENCE)
+assert "closer shades" not in run.stdout, run.stdout
+assert list(map(tone_of, themes["light"].values())) == [max(t, 93) for t in surfaces] + [min(t, 45) for t in texts]
+assert list(map(tone_of, themes["dark"].values())) == [min(100 - t, 9) for t in surfaces] + [max(100 - t, 54) for t in texts]
+
+houses = "#777777 #2457d6 #da1e28 #24a148 #f1c21b #009d9a #7a3e9d #ff7eb6 #64748b".split()
+spread = [[(n % 9, tone) for n, tone in enumerate(tones)] for tones in (surfaces, texts)]
+Path("nine.design").write_text(texts_on_surfaces(houses, *spread, 4.5))
+check("nine.design", wcag, ["dark", "light"], seconds=PATIENCE)
 
 themes, run = check(EXAMPLES / "apca.design", apca, ["dark", "light"])
 assert all(colors["button"] == "#7a3e9d" for colors in themes.values())
