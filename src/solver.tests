@@ -27,6 +27,16 @@ test "any answer is improved to the cheapest of all" (seed: u64) {
   expect sample.cost_of(improved.options) == answers.map(picks => sample.cost_of(picks)).min()
 }
 
+test "at any effort, an answer is only called the cheapest if it is" (seed: u64, effort: u8) {
+  sample = random_sample(seed)
+  answers = sample.every_answer()
+  known = answers.last() else return
+  improved = improve(sample.costs, sample.rules(), known, effort % 4)
+  expect answers.has(improved.options)
+  expect not improved.is_cheapest
+    or sample.cost_of(improved.options) == answers.map(picks => sample.cost_of(picks)).min()
+}
+
 // The first try is nearly always the cheapest, so it takes many puzzles to meet one where it isn't.
 test "effort finds what a first try misses, and even without it no role could do better alone" {
   set_time_limit(120s)

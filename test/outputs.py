@@ -13,6 +13,9 @@ from xml.etree import ElementTree
 EXAMPLES = Path(__file__).resolve().parent.parent / "examples"
 OUT = Path("out/color-themes")
 
+# The limit in seconds for a run that should take one or two. It leaves room for a slow, busy machine.
+PATIENCE = 30
+
 
 def channels(color):
     return [value / 255 for value in bytes.fromhex(color[1:])]
@@ -228,6 +231,43 @@ def texts_on_surfaces(houses, surfaces, texts, needed):
     return "\n".join(lines)
 
 
+def least_by_limits(darker, lighter, needed):
+    """Returns the least sum of squared distances that keeps one kind of role below some luminance, and
+    the other far enough above it. A role is a house color's position and a tone."""
+    rows = (OUT / "swatches.html").read_text().split("<h2>Scales</h2>")[1].split("<h3>")[1:]
+    scales = [{int(tone): luminance(color) for tone, color in swatch_colors(row).items()} for row in rows]
+    sums = []
+    for limit in {y for scale in scales for y in scale.values()}:
+        below = [[t for t, y in scale.items() if y <= limit] for scale in scales]
+        above = [[t for t, y in scale.items() if (y + 0.05) / (limit + 0.05) >= needed] for scale in scales]
+        if all(above):
+            sums.append(
+                sum(max(tone - max(below[n]), 0) ** 2 for n, tone in darker)
+                + sum(max(min(above[n]) - tone, 0) ** 2 for n, tone in lighter)
+            )
+    return min(sums)
+
+
+def check_texts_on_surfaces(seed):
+    """Checks that a random design of that kind soon has its closest shades, and doesn't doubt them."""
+    rng = random.Random(seed)
+    houses = [f"#{rng.randrange(1 << 24):06x}" for _ in range(rng.choice([1, 1, 2, 4]))]
+    surfaces = [(rng.randrange(len(houses)), rng.randint(75, 100)) for _ in range(rng.randint(10, 30))]
+    texts = [(rng.randrange(len(houses)), rng.randint(10, 60)) for _ in range(rng.randint(10, 50))]
+    needed = rng.choice([3, 4.5, 7])
+    Path("drawn.design").write_text(texts_on_surfaces(houses, surfaces, texts, needed))
+    themes, run = check("drawn.design", wcag, ["dark", "light"], seconds=PATIENCE)
+    assert "closer shades" not in run.stdout, seed
+
+    night_surfaces, night_texts = ([(n, 100 - tone) for n, tone in roles] for roles in (surfaces, texts))
+    for theme, roles, least in [
+        ("light", surfaces + texts, least_by_limits(texts, surfaces, needed)),
+        ("dark", night_surfaces + night_texts, least_by_limits(night_surfaces, night_texts, needed)),
+    ]:
+        distances = [tone_of(color) - tone for color, (_, tone) in zip(themes[theme].values(), roles)]
+        assert sum(distance**2 for distance in distances) == least, (seed, theme)
+
+
 # The two formulas above give the published values.
 assert round(wcag("#767676", "#ffffff"), 2) == 4.54
 assert (round(apca("#888888", "#ffffff"), 2), round(apca("#ffffff", "#888888"), 2)) == (63.06, 68.54)
@@ -254,8 +294,8 @@ Path("tangled.design").write_text(tangled_design())
 _, run = check("tangled.design", wcag, ["only"])
 assert "closer shades may exist" in run.stdout, run.stdout
 
-# These take a second or two. The limit leaves room for a slow, busy machine.
-PATIENCE = 30
+for seed in range(12):
+    check_texts_on_surfaces(seed)
 
 surfaces = [100 - n % 5 * 5 for n in range(20)]
 texts = [20 + n % 5 * 10 for n in range(40)]
