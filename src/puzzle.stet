@@ -68,12 +68,11 @@ pub spec fn Options.holds(self, option: Int) -> Bool {
 }
 
 pub fn Options.all(count: Int) -> Options {
+  require 0 <= count <= max_options
   claim every option: Int { result.holds(option) == (0 <= option < count) }
 
-  var options = Options {}
-  for option in 0..count { options.add(option) }
-
-  options
+  if count < 64 { return Options { low: (1 << count) - 1 } }
+  Options { low: u64.max_value(), high: (1 << (count - 64)) - 1 }
 }
 
 pub fn Options.empty() -> Options { Options {} }

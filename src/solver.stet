@@ -6,6 +6,9 @@
 // backgrounds are settled. But a role that has been left with no workable option goes before those,
 // or a few roles that can't agree would be tried again for every choice of unrelated backgrounds.
 //
+// A search for the cheapest also strikes out each option that has no advantage over a cheaper one.
+// So once one surface has set how dark the texts must be, the others have little left to choose.
+//
 // In general the puzzle is as hard as coloring a graph, so `effort` limits how many times the
 // search may go back on a choice.
 import ./puzzle { Costs, Options, Rule, fit, is_answer }
@@ -68,8 +71,12 @@ type Answer { picks: List<(Int, Int)> = [], cost: Int = 0 }
 
 fn Answer.options(self) -> List<Int> { @picks.sorted().map(((_, option)) => option) }
 
-// One role's side of a rule: for each of its options, those of the other role that fit.
-type Link { other: Size, fits: [Options] }
+// One role's side of a rule.
+type Link {
+  other: Size,
+  fits: [Options],       // for each of this role's options, those of the other role that fit
+  fitted_by: [Options],  // and the other way around
+}
 
 // Returns the other role's options that fit at least one of these.
 fn Link.fitting_any(self, options: Options) -> Options {
@@ -152,8 +159,17 @@ fn Search.new(costs: [Costs], rules: [Rule], goal: Goal, effort: Size) -> Search
       if is_answer(picks, costs, rules) { fits_links(picks, links) }
     }
 
-    links[rule.first].push(Link { other: rule.second, fits: rule.forward })
-    links[rule.second].push(Link { other: rule.first, fits: rule.backward })
+    links[rule.first].push(Link {
+      other: rule.second,
+      fits: rule.forward,
+      fitted_by: rule.backward,
+    })
+
+    links[rule.second].push(Link {
+      other: rule.first,
+      fits: rule.backward,
+      fitted_by: rule.forward,
+    })
   }
 
   open = costs.map(row => Options.all(row.size))
@@ -224,7 +240,8 @@ fn Search.solve_group(edit self, group: [Int], limit: Int) -> Answer? {
 
     to_beat = best?.cost else limit
     if @is_too_dear(bound, to_beat) or (attempt > 0 and not @spend_effort(group)) { break }
-    if @choose(role, option) and @solve(group, to_beat) is some(answer) { best = answer }
+    is_worth_solving = @choose(role, option) and (@goal == :any or @drop_needless(mark))
+    if is_worth_solving and @solve(group, to_beat) is some(answer) { best = answer }
     @undo(mark)
     if @goal == :any and best is not none { break }
   }
@@ -388,10 +405,12 @@ fn Search.groups(self, roles: [Int]) -> List<List<Int>> {
 }
 
 // Returns the role with the most dead ends, then the most rules that can still break, and then the
-// fewest options.
+// fewest options. Where cost matters, the most clashes go second, since they decide who must move.
 fn Search.hardest(self, group: [Int]) -> Int {
   group.max_by(role => {
-    (@dead_ends[role], @links[role].count(link => @can_break(role, link)), -@open[role].count())
+    links = @links[role]
+    clashes = if @goal == :cheapest { links.count(link => @clashes(role, link)) } else { 0 }
+    (@dead_ends[role], clashes, links.count(link => @can_break(role, link)), -@open[role].count())
   }) else panic("a group isn't empty")
 }
 
@@ -434,6 +453,50 @@ fn Search.propagate(edit self, changed: [Int]) -> Bool {
   }
 
   true
+}
+
+// Strikes out the options that have become needless since the trail had `mark` entries. Returns
+// false if that leaves some role with none, as when an earlier choice moved a role for nothing.
+fn Search.drop_needless(edit self, mark: Int) -> Bool {
+  claim @leads_back_to(old self)
+
+  var seen = mark
+  while seen < @trail.size {
+    var neighbors = Set<Int>()
+    for (changed, _) in @trail[seen..] {
+      for link in @links[changed] { neighbors.add(link.other) }
+    }
+
+    seen = @trail.size
+    for role in neighbors {
+      var needed = Options.empty()
+      for option in copy @open[role] {
+        if not @is_needless(role, option) { needed.add(option) }
+      }
+
+      if needed.is_empty() { return false }
+
+      // There's nothing to propagate, since whatever fitted a needless option fits a cheaper one.
+      if needed != @open[role] { @narrow(role, needed) }
+    }
+  }
+
+  true
+}
+
+// Returns whether a cheaper option fits all that this one does, of what's left for the neighbors.
+// Any answer with this one could then be improved, so it isn't in the cheapest.
+fn Search.is_needless(self, role: Int, option: Int) -> Bool {
+  costs = @costs[role]
+  var rivals = Options.all(costs.partition_point(cost => cost < costs[option]))
+  for link in @links[role] {
+    for partner in link.fits[option].intersection(@open[link.other]) {
+      rivals = rivals.intersection(link.fitted_by[partner])
+      if rivals.is_empty() { return false }
+    }
+  }
+
+  not rivals.is_empty()
 }
 
 fn Search.narrow(edit self, role: Int, options: Options) {
