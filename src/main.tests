@@ -735,6 +735,16 @@ test "other comments may have numbers, even in a formula" with scenarios {
   })
 }
 
+test "a line separator in a comment is a mistake, and doesn't hide a pairing" with scenarios {
+  with_tool(() => {
+    hidden = "// body text\u{2028}pair text on page = 4.5"
+    expect run_design([white_page, "role text = gray 95", hidden]) == CommandResult {
+      exit_code: 2,
+      stderr: "rolecolors: line 11, column 13: a comment can't have U+2028, which may look like a line break\n",
+    }
+  })
+}
+
 test "someone else's file is never destroyed" with scenarios {
   path = each("out/color-themes/notes.txt", "out/color-themes/css/extra.css")
   has_run_before = each(false, true)
