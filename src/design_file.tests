@@ -131,6 +131,46 @@ test "a comment that ends with a lone CR doesn't swallow the next line" {
   expect parse("{start} // ink\rpair text on page = 7") == parse("{start}\npair text on page = 7")
 }
 
+// Besides LF and CR, Unicode ends a line at each of these.
+const line_breaks: List<Text> = ["000B", "000C", "0085", "2028", "2029"]
+
+fn looks_like_break(code: Str) -> Text {
+  "a comment can't have U+{code}, which may look like a line break"
+}
+
+test "anywhere in any comment, a line break is refused and other characters are ignored" (
+  seed: u64,
+) {
+  var rng = random.new(seed)
+  text = "// é\n{random_design(seed).text}\n\t// last"
+  codes = line_breaks + ["0009", "000E", "001C", "0084", "00A0", "0185", "2027", "202A", "1F3A8"]
+  for slashes in 0..text.size {
+    if not text.bytes[slashes..].starts_with("//") { continue }
+    comment = text[slashes + 2..].cut('\n').0.char_list()
+    code = codes[rng.below(codes.size)]
+    character = Char.of(u32(code.parse_digits(16) else panic("not hex"))) else panic("not a Char")
+    at = slashes + 2 + comment[..rng.below(comment.size + 1)].sum(skipped => skipped.utf8_size())
+    changed = "{text[..at]}{character}{text[at..]}"
+    if line_breaks.has(code) {
+      place = scan.position(text, at)
+      expect complaint_about_file(changed)
+        == "{place.line}:{place.column}: {looks_like_break(code)}"
+    } else {
+      expect parse(changed) == parse(text)
+    }
+  }
+}
+
+test "such a break is reported in its turn, and not as the mistake that it causes" {
+  message = looks_like_break("0085")
+  expect complaint("// a\u{85}role a = blue\npair a on page = 3") == "6:5: {message}"
+  expect complaint("pair text on // a\u{85} page = 3") == "6:18: {message}"
+  expect complaint("role a = red\n// a\u{85}") == "6:10: no color named red is declared above"
+  expect complaint_about_file("\u{feff}//\u{85}themes a") == "1:3: {message}"
+  expect complaint_about_file("\r\r\n//\u{85}\u{c}") == "3:3: {message}"
+  expect complaint("\u{c}\nrole a = blue\u{c} // a new page") == "accepted"
+}
+
 test "a mistake is reported with its line and column" {
   expect complaint("colour red = #f00")
     == "6:1: expected shades, color, let, themes, role, pair, gap or system"
