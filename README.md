@@ -34,7 +34,7 @@ Then open out/color-themes/swatches.html.
 
     gap button-hover from button = 5 darker, dark: 5 lighter
 
-Declare each thing above where it's used. An indented line continues the one before, and `//` starts a comment. Names of colors, themes and roles have lower-case letters, digits and hyphens.
+Declare each thing above where it's used. An indented line continues the one before, and `//` starts a comment. A comment can't have U+000B, U+000C, U+0085, U+2028 or U+2029, which some editors show as a line break. Names of colors, themes and roles have lower-case letters, digits and hyphens.
 
 After `=`, a role, a pair or a gap has its usual value first, and then any exceptions for themes, as in `4.5, dark: 7`. If every theme has an exception, the usual value may stay or be left out. Numbers take a decimal point. A comma always separates values, so a needed contrast of `4,5` is refused, and `max(4,5)` in a formula is 5.
 
@@ -104,7 +104,7 @@ The proofs start once the design file's statements have been read, and end at th
 
 **Only tested**
 - Reading design files, on random ones whose meaning is known beforehand, and formulas, against a plain model on random ones.
-- That a contrast with a decimal comma is refused, and so is a usual value that doesn't come first, or `//` before a digit in a formula.
+- That a contrast with a decimal comma is refused, and so is a usual value that doesn't come first, `//` before a digit in a formula, or a hidden line break in a comment.
 - That the shades are the closest, and that a conflict names no innocent pairing or gap, as long as the effort lasts. Both are compared with a search of every choice, on small designs.
 - That other programs would read the files as we mean them. The tests read them all back for random designs, and test/outputs.py does so with Python's parsers and its own WCAG, APCA and tone formulas. No browser, Xcode or Android tool has opened them.
 - That the usual effort is enough to decide a design of texts on surfaces with one tight group of roles, or a palette like examples/product.design, and what the command reports and writes when its effort runs out.

@@ -23,15 +23,20 @@ pub fn parse(text: Str) -> Design {
     }
   }
 
+  // An editor shows a lone CR as a line break, so it mustn't let a comment hide the next line.
+  plain = text.trim_prefix("\u{feff}").replace("\r\n", "\n").replace("\r", "\n")
+  lines = plain.lines()
   var draft = Draft { definitions: Definitions.new() }
-  for statement in statements(text.trim_prefix("\u{feff}")) {
+  for statement in statements(lines) {
     var input = scan.new(statement.text, scan.Comments { line: "//" })
     draft.read_statement(edit input) catch e {
       position = scan.Position { line: statement.first_line + e.line - 1, column: e.column }
+      refuse_breaks_in_comments(lines[..position.line])  // One of those may be the real cause.
       fail Mistake { position, message: e.message }
     }
   }
 
+  refuse_breaks_in_comments(lines)
   draft.finish()
 }
 
@@ -44,11 +49,9 @@ spec fn are_distinct(names: [Text]) -> Bool {
 type Statement { first_line: Int, text: Text }
 
 // A statement is a line together with the indented lines below it.
-fn statements(text: Str) -> List<Statement> {
+fn statements(lines: [Str]) -> List<Statement> {
   var found = List<Statement>(), previous_line = 0
-
-  // An editor shows a lone CR as a line break, so it mustn't let a comment hide the next line.
-  for at, line in text.replace("\r\n", "\n").replace("\r", "\n").lines() {
+  for at, line in lines {
     if line.is_blank() or line.trim_start().starts_with("//") { continue }
     number = at + 1
     if line[0].is_space() and not found.is_empty() {
@@ -61,6 +64,23 @@ fn statements(text: Str) -> List<Statement> {
   }
 
   found
+}
+
+// Only some editors end a line at these, so there's no telling whether what follows one is meant to
+// be part of the comment.
+const other_line_breaks: List<Char> = ['\u{b}', '\u{c}', '\u{85}', '\u{2028}', '\u{2029}']
+
+fn refuse_breaks_in_comments(lines: [Str]) {
+  for at, line in lines {
+    (code, some(comment)) = line.cut_text("//") else continue
+    characters = comment.char_list()
+    offset = characters.find_where(character => other_line_breaks.has(character)) else continue
+    name = "U+{Int(characters[offset]).hex(4).upper_ascii()}"
+    fail Mistake {
+      position: scan.Position { line: at + 1, column: code.char_count() + "//".size + offset + 1 },
+      message: "a comment can't have {name}, which may look like a line break",
+    }
+  }
 }
 
 // What has been read so far.
