@@ -265,6 +265,19 @@ test "nor does the badge hide a chart that can't work" with scenarios {
   })
 }
 
+test "a conflict that may have an innocent pairing says so" with scenarios {
+  set_time_limit(120s)
+  with_tool(() => {
+    ended = run_design([white_page, "role card = gray 95", chart(8, "page, card = 3")])
+    conflict = ended.stderr.lines()[1].trim()
+    expect conflict.starts_with("these can't all be met: ") and conflict.contains("s8 on page")
+    expect_withheld(ended, [
+      conflict,
+      "some of those may not be at fault: a higher --effort searches longer",
+    ])
+  })
+}
+
 test "gaps are met with the pairings, and counted in the themes that have any" with scenarios {
   with_tool(() => {
     ended = run_design([
