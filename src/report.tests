@@ -167,3 +167,28 @@ test "at any effort, a theme can work without what its report names" (seed: u64)
     })
   }
 }
+
+test "at any effort, a conflict needs all that it lists, or the report says to search longer" (
+  seed: u64,
+) {
+  set_time_limit(120s)
+  brief = knotted_brief(seed)
+  for effort in [0, 1, 3, 10, 30, plenty] {
+    :withheld(_, troubles) = theme.make(brief, effort) else continue
+    lines = withheld(brief, troubles).lines().map(line => "{line}")
+    for at, line in lines {
+      (_, some(listed)) = line.cut_text("can't all be met: ") else continue
+      if lines.get(at + 1) is some(next) and next.starts_with("  some of those") {
+        expect next.ends_with("a higher --effort searches longer") and effort < plenty
+        continue
+      }
+
+      wordings = listed.split_text("; ").list()
+      for spared in wordings {
+        expect can_work_with(brief, demand => {
+          need(brief, demand) != spared and wordings.has(need(brief, demand))
+        })
+      }
+    }
+  }
+}
