@@ -8,7 +8,7 @@
 1. In a theme that's written, every pairing has the contrast that we asked for, measured on the very colors in the files.
 2. A color that we pinned is never changed.
 3. Every file gives the same value for a role in a theme, even after a run that was cut short.
-4. A theme that can't work is left out of every file, and its report covers what's at fault, at any effort: the rest can work once we take out the listed pairings and gaps, and those of roles for which no shades were found. The other themes are still written.
+4. A theme that can't work is left out of every file, and its report covers what's at fault, at any effort: the rest can work once we take out the listed pairings and gaps, and those of roles for which no shades were found. It says so whenever it may name more. The other themes are still written.
 5. A role gets a shade of its own color, and doesn't leave the shade that we prefer without need.
 6. A run never destroys a file that we put there ourselves.
 7. A needed contrast that we write with a decimal comma is always refused, and never read as some other number.
@@ -37,7 +37,9 @@
 - A formula's text begins after the `=` of its `let`, so `let x = // 2 parts` has a comment.
 - A formula's expressions may nest about 500 deep.
 - The same design and effort always give the same files.
-- A withheld theme is reported on standard error, before anything is written, and on the swatch page. Conflicts that share a pairing or a gap may come to light one run at a time. If the effort runs out, the report can name more roles, pairings or gaps than are at fault.
+- A withheld theme is reported on standard error, before anything is written, and on the swatch page. Conflicts that share a pairing or a gap may come to light one run at a time.
+- A report lists its conflicts first, and then all the roles for which no shades were found, on one line. A conflict that may have an innocent pairing or gap is followed by a line that says so.
+- Each search has the whole effort, and explaining a withheld theme takes several searches.
 - A withheld theme's files from an earlier run are removed, since they may break the pairings that are declared now.
 - A line of the design file ends with LF, CR LF or CR.
 - A mistake in the design leaves the earlier files as they were. After a disk error, they're either as they were or all new, unless a disk that can't swap also fails to put them back.

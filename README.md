@@ -80,7 +80,7 @@ Each run makes color-themes anew, with the usual permissions. So set your own on
 
 It exits with 0 if every theme was written, 1 if any was withheld, 2 for a mistake in the design or the command line, and 3 if it couldn't write.
 
-A very tangled design can take more searching than `--effort N` allows. The report then says so, and the theme is either readable but perhaps not the closest, or withheld if no answer was found. At any effort, a withheld theme's report covers what's at fault: the theme can work without the pairings and gaps that it lists, and those of the roles for which no shades were found.
+A very tangled design can take more searching than `--effort N` allows. The report then says so, and the theme is either readable but perhaps not the closest, or withheld if no answer was found. At any effort, a withheld theme's report covers what's at fault: the theme can work without the pairings and gaps that it lists, and those of the roles for which no shades were found. It may name more than that only if it says that a higher `--effort` searches longer.
 
 ## How sure it is
 
@@ -105,7 +105,7 @@ The proofs start once the design file's statements have been read, and end at th
 **Only tested**
 - Reading design files, on random ones whose meaning is known beforehand, and formulas, against a plain model on random ones.
 - That a contrast with a decimal comma is refused, and so is a usual value that doesn't come first, `//` before a digit in a formula, or a hidden line break in a comment.
-- That the shades are the closest, and that a conflict names no innocent pairing or gap, as long as the effort lasts. Both are compared with a search of every choice, on small designs.
+- That the shades are the closest, and that a conflict names no innocent pairing or gap, unless the report says otherwise. Both are tried at small efforts too, and compared with a search of every choice, on small designs.
 - That other programs would read the files as we mean them. The tests read them all back for random designs, and test/outputs.py does so with Python's parsers and its own WCAG, APCA and tone formulas. No browser, Xcode or Android tool has opened them.
 - That the usual effort is enough to decide a design of texts on surfaces with one tight group of roles, or a palette like examples/product.design, and what the command reports and writes when its effort runs out.
 - That up to 50 texts on up to 30 surfaces, with every tone as a shade, get their closest shades within seconds at the usual effort.

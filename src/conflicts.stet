@@ -11,25 +11,29 @@ pub spec fn is_conflict(costs: [Costs], rules: [Rule], chosen: [Int]) -> Bool {
   }
 }
 
-// Rules are given by their positions.
+// Rules that can't be met together. Here and below, rules are given by their positions.
+pub data Conflict {
+  rules: List<Int>,
+  is_minimal: Bool,  // false if the effort ran out before each was shown to be needed
+}
+
 pub data Findings {
-  conflicts: List<List<Int>>,  // sets of rules that can't be met together, of which none overlap
-  undecided: List<Int>,        // the roles that the effort didn't last for
-  rest: List<Int>,             // the rules that are in no conflict, and on none of those roles
-  options: List<Int>,          // an answer to those rules
+  conflicts: List<Conflict>,  // no two of these share a rule
+  undecided: List<Int>,       // the roles that the effort didn't last for
+  rest: List<Int>,            // the rules that are in no conflict, and on none of those roles
+  options: List<Int>,         // an answer to those rules
 }
 
 pub spec fn Findings.accounts_for(self, at: Int, rule: Rule) -> Bool {
   @rest.has(at)
-    or (any conflict in @conflicts { conflict.has(at) })
+    or (any conflict in @conflicts { conflict.rules.has(at) })
     or @undecided.has(rule.first)
     or @undecided.has(rule.second)
 }
 
-// Sets rules aside until it has an answer to the rest. Unless the effort runs out, each conflict
-// needs every one of its rules.
+// Sets rules aside until it has an answer to the rest.
 pub fn find(costs: [Costs], rules: [Rule], effort: Size) -> Findings {
-  claim every conflict in result.conflicts { is_conflict(costs, rules, conflict) }
+  claim every conflict in result.conflicts { is_conflict(costs, rules, conflict.rules) }
   claim every at, rule in rules { result.accounts_for(at, rule) }
   claim result.undecided.is_empty() or solver.Search.spend_effort.calls.size > effort
   claim every picks: List<Int> {
@@ -41,20 +45,24 @@ pub fn find(costs: [Costs], rules: [Rule], effort: Size) -> Findings {
   // A rule that nothing can meet is a conflict by itself, which takes no search to see.
   var found = Findings { conflicts: [], undecided: [], rest: [], options: [] }
   for at, rule in rules {
-    invariant every conflict in found.conflicts { is_conflict(costs, rules, conflict) }
+    invariant every conflict in found.conflicts { is_conflict(costs, rules, conflict.rules) }
     invariant every earlier in 0..at { found.accounts_for(earlier, rules[earlier]) }
 
     is_hopeless = rule.forward.all(fitting => fitting.is_empty())
-    if is_hopeless { found.conflicts.push([at]) } else { found.rest.push(at) }
+    if is_hopeless {
+      found.conflicts.push(Conflict { rules: [at], is_minimal: true })
+    } else {
+      found.rest.push(at)
+    }
   }
 
   loop {
-    invariant every conflict in found.conflicts { is_conflict(costs, rules, conflict) }
+    invariant every conflict in found.conflicts { is_conflict(costs, rules, conflict.rules) }
     invariant every at, rule in rules { found.accounts_for(at, rule) }
 
-    match solver.any_answer(costs, found.rest.map(at => rules[at]), effort) {
+    match answer_to(costs, rules, found.rest, effort) {
       :found(options) => {
-        conflicts = found.conflicts.sorted()
+        conflicts = found.conflicts.sorted_by(conflict => conflict.rules[0])
         return Findings {
           conflicts,
           undecided: found.undecided.sorted(),
@@ -64,7 +72,7 @@ pub fn find(costs: [Costs], rules: [Rule], effort: Size) -> Findings {
       }
       :impossible => {
         conflict = shrink(costs, rules, found.rest, effort)
-        found.rest.retain(at => not conflict.has(at))
+        found.rest.retain(at => not conflict.rules.has(at))
         found.conflicts.push(conflict)
       }
       :undecided(roles) => {
@@ -75,27 +83,34 @@ pub fn find(costs: [Costs], rules: [Rule], effort: Size) -> Findings {
   }
 }
 
-fn is_impossible(costs: [Costs], rules: [Rule], chosen: [Int], effort: Size) -> Bool {
-  claim if result { is_conflict(costs, rules, chosen) }
+fn answer_to(costs: [Costs], rules: [Rule], chosen: [Int], effort: Size) -> solver.Outcome {
+  claim if result is :impossible { is_conflict(costs, rules, chosen) }
 
-  solver.any_answer(costs, chosen.map(at => rules[at]), effort) == :impossible
+  solver.any_answer(costs, chosen.map(at => rules[at]), effort)
 }
 
-// Drops all the rules that a conflict doesn't need. It tries long runs of them first, since a
-// conflict is usually a few rules among many.
-fn shrink(costs: [Costs], rules: [Rule], conflict: [Int], effort: Size) -> List<Int> {
+// Drops the rules that a conflict doesn't need. It tries long runs of them first, since a conflict
+// is usually a few rules among many.
+fn shrink(costs: [Costs], rules: [Rule], conflict: [Int], effort: Size) -> Conflict {
   proved require is_conflict(costs, rules, conflict)
-  claim is_conflict(costs, rules, result)
+  claim is_conflict(costs, rules, result.rules)
 
-  var kept = copy conflict, run = conflict.size
+  var kept = copy conflict, run = conflict.size, is_minimal = true
   while run > 1 {
     run = run.ceil_div(2)
     var start = 0
     while start < kept.size {
       fewer = kept[..start] + kept[min(start + run, kept.size)..]
-      if is_impossible(costs, rules, fewer, effort) { kept = fewer } else { start += run }
+      match answer_to(costs, rules, fewer, effort) {
+        :impossible => kept = fewer
+        :found(_) => start += run
+        :undecided(_) => {
+          if run == 1 { is_minimal = false }  // A longer run's rules are all tried again.
+          start += run
+        }
+      }
     }
   }
 
-  kept
+  Conflict { rules: kept, is_minimal }
 }

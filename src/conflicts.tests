@@ -10,9 +10,9 @@ test "each conflict is real and has no innocent rule, and none is left out" (see
   sample = random_sample(seed, max_roles: 6)
   var rest = List.filled_by(sample.plain_rules.size, at => at)
   for conflict in find(sample.costs, sample.rules(), 1_000_000).conflicts {
-    expect not can_meet(sample, conflict)
-    for spared in conflict {
-      expect can_meet(sample, conflict.filter(at => at != spared))
+    expect conflict.is_minimal and not can_meet(sample, conflict.rules)
+    for spared in conflict.rules {
+      expect can_meet(sample, conflict.rules.filter(at => at != spared))
       expect rest.has(spared)
       rest.retain(at => at != spared)
     }
@@ -23,5 +23,6 @@ test "each conflict is real and has no innocent rule, and none is left out" (see
 
 test "four roles that compete for three options are one conflict" {
   sample = all_different(4, 3)
-  expect find(sample.costs, sample.rules(), 1_000_000).conflicts == [[0, 1, 2, 3, 4, 5]]
+  expect find(sample.costs, sample.rules(), 1_000_000).conflicts
+    == [Conflict { rules: [0, 1, 2, 3, 4, 5], is_minimal: true }]
 }

@@ -4,6 +4,8 @@ import ./design { Brief, Demand, Pairing }
 import ./scale { Shade }
 import ./theme { Theme, Trouble }
 
+const search_longer = "a higher --effort searches longer"
+
 // Returns a heading, and a line for each role that had to move.
 pub fn made(made_theme: Theme) -> Text {
   brief = made_theme.brief
@@ -20,17 +22,28 @@ pub fn made(made_theme: Theme) -> Text {
     if has_moved(made_theme, at) { text.add("  {role.name} is {origin(made_theme, at)}\n") }
   }
 
-  if not made_theme.is_closest {
-    text.add("  closer shades may exist: a higher --effort searches longer\n")
-  }
+  if not made_theme.is_closest { text.add("  closer shades may exist: {search_longer}\n") }
 
   text
 }
 
 pub fn withheld(brief: Brief, troubles: [Trouble]) -> Text {
   var text = "{brief.name}: withheld\n"
-  for found in troubles { text.add("  {trouble(brief, found)}\n") }
+  for reason in reasons(brief, troubles) { text.add("  {reason}\n") }
   text
+}
+
+// Returns the lines that say why a theme is withheld.
+pub fn reasons(brief: Brief, troubles: [Trouble]) -> List<Text> {
+  var lines = List<Text>()
+  for found in troubles {
+    lines.push(trouble(brief, found))
+    if found is :conflict(_, false) {
+      lines.push("some of those may not be at fault: {search_longer}")
+    }
+  }
+
+  lines
 }
 
 // Counts the colors of each part of system.css.
@@ -65,18 +78,18 @@ fn chosen_tone(made_theme: Theme, role: Int, shades: [Shade]) -> Int {
   chosen.tone
 }
 
-pub fn trouble(brief: Brief, found: Trouble) -> Text {
+fn trouble(brief: Brief, found: Trouble) -> Text {
   match found {
     :out_of_reach(pairing, some(best)) =>
       "{need(brief, :pairing(pairing))}, but the most that it can have is {contrast(best)}"
     :out_of_reach(pairing, none) =>
       "{need(brief, :pairing(pairing))}, but the formula gives no number for it"
     :too_narrow(gap, widest) => "{need(brief, :gap(gap))}, but can be at most {widest}"
-    :conflict(demands) =>
+    :conflict(demands, _) =>
       "these can't all be met: {demands.map(demand => need(brief, demand)).join("; ")}"
     :undecided(roles) => {
       names = roles.map(role => brief.roles[role].name).join(", ")
-      "no shades were found for {names}: a higher --effort searches longer"
+      "no shades were found for {names}: {search_longer}"
     }
   }
 }

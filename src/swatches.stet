@@ -82,7 +82,7 @@ fn append(edit html: Html, more: Html) {
 }
 
 fn withheld_section(brief: Brief, troubles: [Trouble]) -> Html {
-  reasons: List<Html> = troubles.map(found => "<li>{report.trouble(brief, found)}</li>\n")
+  reasons: List<Html> = report.reasons(brief, troubles).map(reason => "<li>{reason}</li>\n")
   """
     <section>
     <h2>{brief.name}</h2>

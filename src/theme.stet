@@ -38,10 +38,10 @@ pub spec fn Verdict.is_about(self, brief: Brief) -> Bool {
 }
 
 pub type Trouble =
-  | out_of_reach(Pairing, best: F64?)  // `best` is none if the formula never gives a number
-  | too_narrow(Gap, widest: Int)       // this gap can't be met even alone
-  | conflict(List<Demand>)             // each can be met, but not all at once
-  | undecided(roles: List<Int>)        // the effort ran out before these had any shades
+  | out_of_reach(Pairing, best: F64?)         // `best` is none if the formula never gives a number
+  | too_narrow(Gap, widest: Int)              // this gap can't be met even alone
+  | conflict(List<Demand>, is_minimal: Bool)  // each can be met, but not all at once
+  | undecided(roles: List<Int>)               // the effort ran out before these had any shades
 
 pub fn make(brief: Brief, effort: Size) -> Verdict {
   // The theme answers to the whole brief, with no pairing, gap or pin left out.
@@ -83,18 +83,20 @@ pub fn make(brief: Brief, effort: Size) -> Verdict {
   }
 
   prove every conflict in found.conflicts {
-    are_at_fault(brief, conflict.map(at => demands[at]))
+    are_at_fault(brief, conflict.rules.map(at => demands[at]))
   } by {
-    conflict_is_at_fault(brief, demands, options, costs, rules, conflict)
+    conflict_is_at_fault(brief, demands, options, costs, rules, conflict.rules)
   }
 
-  var troubles = found.conflicts.map(conflict => trouble(brief, conflict.map(at => demands[at])))
+  var troubles = found.conflicts.map(
+    conflict => trouble(brief, conflict.rules.map(at => demands[at]), conflict.is_minimal)
+  )
   if not found.undecided.is_empty() { troubles.push(:undecided(copy found.undecided)) }
 
   // These colors aren't written, but they show that nothing else is at fault.
   _colors = checked_colors(brief, found.rest.map(at => demands[at]), found.options)
   prove every conflict in found.conflicts {
-    every at in conflict {
+    every at in conflict.rules {
       any named in troubles { names(named, demands[at]) }
     }
   }
@@ -188,14 +190,14 @@ fn options_for(wish: Wish) -> List<Option> {
   }
 }
 
-fn trouble(brief: Brief, blamed: [Demand]) -> Trouble {
+fn trouble(brief: Brief, blamed: [Demand], is_minimal: Bool) -> Trouble {
   claim if are_at_fault(brief, blamed) { is_fair(brief, result) }
   claim every demand in blamed { names(result, demand) }
 
   match blamed {
     [:pairing(pairing)] => :out_of_reach(pairing, best_contrast(brief, pairing))
     [:gap(gap)] => :too_narrow(gap, widest(brief, gap))
-    else => :conflict(copy blamed)
+    else => :conflict(copy blamed, is_minimal)
   }
 }
 

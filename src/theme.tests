@@ -50,10 +50,13 @@ test "a conflict holds only the pairings that cause it" {
     "pair link on page, banner = 7",
   ])
   expect found is [
-    :conflict([
-      :pairing(Pairing { foreground: 3, background: 0, .. }),
-      :pairing(Pairing { foreground: 3, background: 1, .. }),
-    ]),
+    :conflict(
+      [
+        :pairing(Pairing { foreground: 3, background: 0, .. }),
+        :pairing(Pairing { foreground: 3, background: 1, .. }),
+      ],
+      true,
+    ),
   ]
 }
 
@@ -124,7 +127,7 @@ test "a gap doesn't cost a pairing its contrast" {
   ]
   expect tones_in(with_gap(lines, 20, :apart)) == [20, 0, 100]
   expect with_gap(lines, 20, :lighter)
-    is :withheld(_, [:conflict([:pairing(Pairing { foreground: 1, .. }), :gap(_)])])
+    is :withheld(_, [:conflict([:pairing(Pairing { foreground: 1, .. }), :gap(_)], true)])
 }
 
 // The model: WCAG 2 written out by hand, and a search of every choice of shades for three roles.

@@ -60,7 +60,7 @@ spec fn is_fair(brief: Brief, found: Trouble) -> Bool {
   match found {
     :out_of_reach(pairing, _) => are_at_fault(brief, [Demand.pairing(pairing)])
     :too_narrow(gap, _) => are_at_fault(brief, [Demand.gap(gap)])
-    :conflict(demands) => are_at_fault(brief, demands)
+    :conflict(demands, _) => are_at_fault(brief, demands)
     :undecided(_) => false
   }
 }
@@ -82,7 +82,7 @@ spec fn names(found: Trouble, demand: Demand) -> Bool {
   match found {
     :out_of_reach(pairing, _) => identical(demand, Demand.pairing(pairing))
     :too_narrow(gap, _) => identical(demand, Demand.gap(gap))
-    :conflict(demands) => any one in demands { identical(demand, one) }
+    :conflict(demands, _) => any one in demands { identical(demand, one) }
     :undecided(roles) => match demand {
       :pairing(pairing) => roles.has(pairing.foreground) or roles.has(pairing.background)
       :gap(gap) => roles.has(gap.role) or roles.has(gap.other)
