@@ -1,23 +1,22 @@
 # Notes
 
 ## Open questions about the spec
-- May a block of system.css repeat a color of the usual theme? We were asked that it shouldn't. But a visitor who wants both dark and more contrast matches every block, and could then get one theme's text on another's page, against rules 1, 3 and 8. So the last block puts back the usual colors that an earlier block changed, and repeats no others.
-- Which theme should that visitor get if `dark-contrast` isn't named, or is withheld? Later ones win, so it's all of the `contrast` theme, even if that's a light one.
+None.
 
 ## Rules that must always hold
 1. In a theme that's written, every pairing has the contrast that we asked for, measured on the very colors in the files.
 2. A color that we pinned is never changed.
 3. Every file gives the same value for a role in a theme, even after a run that was cut short.
 4. A theme that can't work is left out of every file, and its report covers what's at fault, at any effort: the rest can work once we take out the listed pairings and gaps, and those of roles for which no shades were found. It says so whenever it may name more. The other themes are still written.
-5. A role gets a shade of its own color, and doesn't leave the shade that we prefer without need.
+5. A role gets a shade of its own color, and doesn't leave the shade that we prefer without need. Unless the report says otherwise, the shades are the closest.
 6. A run never destroys a file that we put there ourselves.
 7. A needed contrast that we write with a decimal comma is always refused, and never read as some other number.
 8. In a theme that's written, every gap is met on the very colors in the files.
 9. No gap costs a pairing its contrast, changes a pinned color, or takes a role off its own scale.
-10. A design without gaps gives the same files and report as it did before there were gaps.
+10. A design without gaps gives the same files and report as it would if there were no such thing.
 11. system.css gives each visitor one whole theme, never a mix: that of the last setting which they match and whose theme is written, or else the usual one.
 12. A `system` statement changes no shade, and no other style sheet, app file or swatch page.
-13. A design without a `system` statement gives the same files and report as it did before there was one.
+13. A design without a `system` statement gives the same files and report as it would if there were no such thing.
 
 ## Other rules
 - No formula is built in, so a design without one is a mistake.
@@ -33,10 +32,12 @@
 - What a gap has is counted in its own direction, and either way for `apart`. "At most" is the most that the two roles' pins and scales allow, whatever else is asked of them.
 - A theme's gaps are listed in the order declared. One with no gaps has no heading for them on the swatch page.
 - A `system` statement may name the usual theme alone, and may name one theme several times.
+- The last block of system.css may repeat a usual color. Without `dark-contrast`, a visitor with both settings gets the `contrast` theme.
 - A block of system.css has every color in which its theme differs from the usual one, even if an earlier block gives it too. Its roles are in the order declared, and the report counts the colors that it puts back.
 - A formula's text begins after the `=` of its `let`, so `let x = // 2 parts` has a comment.
 - A formula's expressions may nest about 500 deep.
-- The same design and effort always give the same files.
+- The same design and effort always give the same files. A tie between equally close shades, or equally fair conflicts, may fall either way.
+- A theme that could work may be withheld when the effort runs out.
 - A withheld theme is reported on standard error, before anything is written, and on the swatch page. Conflicts that share a pairing or a gap may come to light one run at a time.
 - A report lists its conflicts first, and then all the roles for which no shades were found, on one line. A conflict that may have an innocent pairing or gap is followed by a line that says so.
 - Each search has the whole effort, and explaining a withheld theme takes several searches.

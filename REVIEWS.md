@@ -1,5 +1,7 @@
 # Reviews
 
+The three bugs below have since been fixed, and the owner's answers to the questions are in NOTES.md and README.md.
+
 ## 2027-01-07, second review, of 63e53da
 
 One new bug: a plain design can take minutes. No pairing or gap was missed, no file was lost, and nothing panicked. The code hasn't changed since the first review, below, so its two bugs are still open.
