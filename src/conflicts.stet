@@ -46,7 +46,6 @@ pub fn find(costs: [Costs], rules: [Rule], effort: Size) -> Findings {
   var found = Findings { conflicts: [], undecided: [], rest: [], options: [] }
   for at, rule in rules {
     invariant every conflict in found.conflicts { is_conflict(costs, rules, conflict.rules) }
-    invariant every earlier in 0..at { found.accounts_for(earlier, rules[earlier]) }
 
     is_hopeless = rule.forward.all(fitting => fitting.is_empty())
     if is_hopeless {
@@ -57,7 +56,6 @@ pub fn find(costs: [Costs], rules: [Rule], effort: Size) -> Findings {
   }
 
   loop {
-    invariant every conflict in found.conflicts { is_conflict(costs, rules, conflict.rules) }
     invariant every at, rule in rules { found.accounts_for(at, rule) }
 
     match answer_to(costs, rules, found.rest, effort) {

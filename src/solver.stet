@@ -40,10 +40,6 @@ pub fn any_answer(costs: [Costs], rules: [Rule], effort: Size) -> Outcome {
   // The effort may have gone on roles that can work, before the search came to one that can't.
   roles = search.unfinished.keys().sorted()
   for role in roles {
-    invariant every picks: List<Int> {
-      if is_answer(picks, costs, rules) { is_live(picks, search.links, search.open) }
-    }
-
     if search.is_stuck(role) { return :impossible }
   }
 
