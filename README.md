@@ -108,7 +108,7 @@ The proofs start once the design file's statements have been read, and end at th
 - That the shades are the closest, and that a conflict names no innocent pairing or gap, unless the report says otherwise. Both are tried at small efforts too, and compared with a search of every choice, on small designs.
 - That other programs would read the files as we mean them. The tests read them all back for random designs, and test/outputs.py does so with Python's parsers and its own WCAG, APCA and tone formulas. No browser, Xcode or Android tool has opened them.
 - That the usual effort is enough to decide a design of texts on surfaces with one tight group of roles, or a palette like examples/product.design, and what the command reports and writes when its effort runs out.
-- That up to 50 texts on up to 30 surfaces, with every tone as a shade, get their closest shades within seconds at the usual effort.
+- That up to 50 texts on up to 30 surfaces, in one `pair` and with every tone as a shade, get their closest shades within seconds at the usual effort.
 - That a design without gaps or a `system` statement gives the same files and report as it did before there were either, on one example.
 - That a `system` statement changes no other file, on random designs.
 - That a crash, a disk error or a second run never leaves a mix of old and new files. A crash and an error are tried at each step, on disks that can swap two folders and on those that can't. On the second kind, a crash can leave no folder until the next run.
