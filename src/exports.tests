@@ -2,7 +2,7 @@ import json
 import ./sample_designs { theme_of }
 
 fn sample(name: Str) -> Theme {
-  theme_of(["themes {name}", "role page = pin #00fa0b", "role button-label = blue"])
+  theme_of(["role page = pin #00fa0b", "role button-label = blue"], name)
 }
 
 test "style sheets" {

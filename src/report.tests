@@ -1,9 +1,9 @@
 import random
 import ./design_file
-import ./sample_designs { design_of, plenty, theme_of }
+import ./sample_designs { design_of, plenty, theme_of, verdict_of }
+import ./theme { Verdict }
 
-fn refusal(lines: [Str], effort: Size) -> Text {
-  verdict = theme.make(design_of(["themes only"] + lines).briefs[0], effort)
+fn refusal(verdict: Verdict) -> Text {
   :withheld(brief, troubles) = verdict else return "made"
   withheld(brief, troubles)
 }
@@ -22,7 +22,6 @@ test "a contrast is never shown as more than it is" (numerator: i32, denominator
 
 test "only a role that passed up a nearer shade is reported as moved" {
   only = theme_of([
-    "themes only",
     "role page = pin #fff",
     "role text = gray 50",
     "role link = blue 31",
@@ -42,7 +41,7 @@ test "each separate trouble is named" {
     "pair text on badge, page = 7",
     "pair link on page, banner = 7",
   ]
-  expect refusal(lines, 1000) == """
+  expect refusal(verdict_of(lines, effort: 1000)) == """
     only: withheld
       text on badge needs 7, but the most that it can have is 4.68
       these can't all be met: link on page needs 7; link on banner needs 7
@@ -52,7 +51,6 @@ test "each separate trouble is named" {
 
 test "a gap that's declared twice counts twice, and the wider one is met too" {
   only = theme_of([
-    "themes only",
     "role page = pin #fff",
     "role card = gray 100",
     "gap card, card from page = 5 darker",
@@ -74,7 +72,7 @@ test "each gap that can't be met is named, and no other" {
     "gap a from b = 5 apart",
     "gap a from b = 5 lighter",
   ]
-  expect refusal(lines, 1000) == """
+  expect refusal(verdict_of(lines, effort: 1000)) == """
     only: withheld
       card must be 1 lighter than page, but can be at most -3
       card must be 4 apart from page, but can be at most 3
@@ -104,9 +102,9 @@ test "a search that ran out of effort says so, and where" {
     "pair d on e, f = 2",
     "pair e on f = 2",
   ]
-  expect refusal(lines, 0)
+  expect refusal(verdict_of(lines, effort: 0))
     == "only: withheld\n  no shades were found for a, b, c, d, e, f: a higher --effort searches longer\n"
-  expect refusal(lines, 1_000_000).contains("these can't all be met")
+  expect refusal(verdict_of(lines)).contains("these can't all be met")
 }
 
 // Returns a theme with a few knots of roles that compete for five grays. Some share a page.

@@ -1,7 +1,7 @@
 // Designs for tests, under WCAG 2's formula.
 import ./design { Design }
 import ./design_file
-import ./theme { Theme }
+import ./theme { Theme, Verdict }
 
 pub const preamble = """
   let linear(c) = if c / 255 <= 0.04045 then c / 255 / 12.92 else ((c / 255 + 0.055) / 1.055) ^ 2.4
@@ -15,12 +15,19 @@ pub const preamble = """
 
 pub const palette: Str = embed "../examples/product.design"
 
+// An effort that no search in these tests uses up.
 pub const plenty = 1_000_000
 
 pub fn design_of(lines: [Str]) -> Design { design_file.parse("{preamble}\n{lines.join("\n")}") }
 
-// Makes the first theme of a design.
-pub fn theme_of(lines: [Str]) -> Theme {
-  :made(made) = theme.make(design_of(lines).briefs[0], plenty) else panic("it was withheld")
+// Gives the lines one theme, named "only", and returns what becomes of it.
+pub fn verdict_of(lines: [Str], effort: Size = plenty) -> Verdict {
+  theme.make(design_of(["themes only"] + lines).briefs[0], effort)
+}
+
+// Gives the lines one theme, which has to be made.
+pub fn theme_of(lines: [Str], name: Str = "only") -> Theme {
+  brief = design_of(["themes {name}"] + lines).briefs[0]
+  :made(made) = theme.make(brief, plenty) else panic("it was withheld")
   made
 }

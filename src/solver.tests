@@ -1,6 +1,5 @@
+import ./sample_designs { plenty }
 import ./sample_puzzles { all_different, random_sample }
-
-const plenty = 1_000_000
 
 test "an answer is found just when trying everything finds one" (seed: u64) {
   sample = random_sample(seed)

@@ -1,16 +1,11 @@
 import colors
 import random
-import ./design { Direction, Width }
 import ./design_file
-import ./sample_designs { design_of, palette, plenty, theme_of }
+import ./sample_designs { design_of, palette, plenty, theme_of, verdict_of }
 import ./scale { Tone }
 
-fn hexes(lines: [Str]) -> List<Text> { theme_of(["themes only"] + lines).colors.map(c => c.hex()) }
-
-fn troubles(lines: [Str]) -> List<Trouble> {
-  :withheld(_, found) = make(design_of(["themes only"] + lines).briefs[0], plenty) else return []
-  found
-}
+fn hexes(lines: [Str]) -> List<Text> { theme_of(lines).colors.map(color => color.hex()) }
+fn tones_of(lines: [Str]) -> List<Tone> { theme_of(lines).colors.map(tone_of) }
 
 test "a role that meets its pairings keeps its preferred shade" {
   expect hexes(["role page = gray 100", "role link = blue", "pair link on page = 4.5"])
@@ -35,20 +30,22 @@ test "a label crosses to the dark side of a pinned button that's too light for i
 }
 
 test "two pinned colors with too little contrast are withheld, not changed" {
-  found = troubles(["role page = pin #fff", "role text = pin #777", "pair text on page = 4.5"])
+  lines = ["role page = pin #fff", "role text = pin #777", "pair text on page = 4.5"]
+  :withheld(_, found) = verdict_of(lines) else panic("it was made")
   expect found is [:out_of_reach(Pairing { foreground: 1, background: 0, .. }, some(best))]
     and best.is_near(4.478, 0.001)
 }
 
 test "a conflict holds only the pairings that cause it" {
-  found = troubles([
+  lines = [
     "role page = pin #fff",
     "role banner = pin #000",
     "role text = gray",
     "role link = blue",
     "pair text on page = 7",
     "pair link on page, banner = 7",
-  ])
+  ]
+  :withheld(_, found) = verdict_of(lines) else panic("it was made")
   expect found is [
     :conflict(
       [
@@ -83,39 +80,32 @@ test "a formula that gives no number meets no pairing" {
   expect make(brief, plenty) is :withheld(_, [:out_of_reach(_, none)])
 }
 
-// Makes a theme in which the second role has a gap from the first.
-fn with_gap(lines: [Str], needed: Width, direction: Direction) -> Verdict {
-  brief = design_of(["themes only"] + lines).briefs[0]
-  make(Brief { ..brief, gaps: [Gap { role: 1, other: 0, needed, direction }] }, plenty)
-}
-
-fn tones_in(verdict: Verdict) -> List<Tone> {
-  :made(made) = verdict else panic("it was withheld")
-  made.colors.map(tone_of)
-}
-
 test "a role moves just far enough for a gap, and a tie passes" {
   roles = ["role button = pin gray 50", "role hover = blue 45"]
-  expect tones_in(with_gap(roles, 5, :darker)) == [50, 45]
-  expect tones_in(with_gap(roles, 6, :darker)) == [50, 41]
-  expect tones_in(with_gap(roles, 5, :lighter)) == [50, 55]
-  expect tones_in(with_gap(roles, 10, :apart)) == [50, 40]
+  expect tones_of(roles + ["gap hover from button = 5 darker"]) == [50, 45]
+  expect tones_of(roles + ["gap hover from button = 6 darker"]) == [50, 41]
+  expect tones_of(roles + ["gap hover from button = 5 lighter"]) == [50, 55]
+  expect tones_of(roles + ["gap hover from button = 10 apart"]) == [50, 40]
 }
 
 test "both roles of a gap may move, even to the ends of their scales" {
   roles = ["role button = gray 50", "role hover = blue 50"]
-  expect tones_in(with_gap(roles, 10, :darker)) == [55, 45]
-  expect tones_in(with_gap(roles, 100, :lighter)) == [0, 100]
+  expect tones_of(roles + ["gap hover from button = 10 darker"]) == [55, 45]
+  expect tones_of(roles + ["gap hover from button = 100 lighter"]) == [0, 100]
 }
 
 test "a gap that can't be met alone has the most that it could be, with its sign" {
-  pins = ["role page = pin #fefefe", "role card = pin #f7f7f7"]
-  expect with_gap(pins, 3, each(:darker, :apart)) is :withheld(_, [:too_narrow(_, 2)])
-  expect with_gap(pins, 1, :lighter) is :withheld(_, [:too_narrow(_, -2)])
-
-  roles = ["role page = pin gray 30", "role card = blue"]
-  expect with_gap(roles, 80, :darker) is :withheld(_, [:too_narrow(_, 30)])
-  expect with_gap(roles, 80, each(:lighter, :apart)) is :withheld(_, [:too_narrow(_, 70)])
+  (page, card, spacing, most) = each(
+    ("pin #fefefe", "pin #f7f7f7", "3 darker", 2),
+    ("pin #fefefe", "pin #f7f7f7", "3 apart", 2),
+    ("pin #fefefe", "pin #f7f7f7", "1 lighter", -2),
+    ("pin gray 30", "blue", "80 darker", 30),
+    ("pin gray 30", "blue", "80 lighter", 70),
+    ("pin gray 30", "blue", "80 apart", 70),
+  )
+  verdict =
+    verdict_of(["role page = {page}", "role card = {card}", "gap card from page = {spacing}"])
+  expect verdict is :withheld(_, [:too_narrow(_, found)]) and found == most
 }
 
 test "a gap doesn't cost a pairing its contrast" {
@@ -125,8 +115,8 @@ test "a gap doesn't cost a pairing its contrast" {
     "role page = pin #fff",
     "pair text, hint on page = 7",
   ]
-  expect tones_in(with_gap(lines, 20, :apart)) == [20, 0, 100]
-  expect with_gap(lines, 20, :lighter)
+  expect tones_of(lines + ["gap hint from text = 20 apart"]) == [20, 0, 100]
+  expect verdict_of(lines + ["gap hint from text = 20 lighter"])
     is :withheld(_, [:conflict([:pairing(Pairing { foreground: 1, .. }), :gap(_)], true)])
 }
 
@@ -184,7 +174,7 @@ test "a theme is the closest that meets its pairings, and is withheld only if no
 // Returns a design of the usual shape, with texts on a few surfaces. Some are also on a card, with
 // a chip whose three or four roles all sit on each other.
 fn design_with_chip(seed: u64) -> List<Text> {
-  var rng = random.new(seed), lines: List<Text> = ["themes only"]
+  var rng = random.new(seed), lines = List<Text>()
   surfaces = List.filled_by(rng.between(4, 7), at => "surface-{at}")
   for surface in surfaces { lines.push("role {surface} = gray {rng.between(85, 100)}") }
   for at in 0..rng.between(6, 15) {
@@ -212,8 +202,8 @@ test "the usual effort is enough to make such a theme, or to find the pairings a
   seed: u64,
 ) {
   set_time_limit(120s)
-  brief = design_of(design_with_chip(seed).map(line => line[..])).briefs[0]
-  expect make(brief, usual_effort) is not :withheld(_, [:undecided(_)])
+  lines = design_with_chip(seed)
+  expect verdict_of(lines.map(line => line[..]), usual_effort) is not :withheld(_, [:undecided(_)])
 }
 
 // Returns the product's palette with other house colors, and with some gaps that may go either way.
