@@ -4,26 +4,40 @@ import server/scenarios {
   CommandResult, check_all_or_nothing, check_concurrent, read_file, run_command, start_command,
   write_file,
 }
-import ./sample_designs { palette, preamble }
+import ./sample_designs { palette, with_preamble }
 
-const roles = """
+// Runs a scene on a machine that has the command, and no files yet.
+fn with_tool(scene: fn()) { scenarios.run(main, autostart: false, scene) }
+
+// Runs the command on a design file with just this text.
+fn run_text(text: Str, flags: Str = "") -> CommandResult {
+  write_file("team.design", text)
+  run_command("team.design out {flags}")
+}
+
+// Runs the command on these lines, which come after WCAG's formula and the colors gray and blue.
+fn run_design(lines: [Str], flags: Str = "") -> CommandResult {
+  run_text(with_preamble(lines), flags)
+}
+
+// Returns a file of the folder that those runs write.
+fn written(path: Str) -> Text? { read_file("out/color-themes/{path}") }
+
+const white_page = "themes light\nrole page = pin #ffffff"
+
+const page_and_link = """
   themes light, dark
   role page = pin #fff, dark: pin #333
   role link = blue
   """
 
-// Starts with a design that works, and one whose dark theme can't.
-fn with_tool(scene: fn()) {
-  scenarios.run(main, autostart: false, () => {
-    write_file("good", "{preamble}\n{roles}\npair link on page = 4.5")
-    write_file("strict", "{preamble}\n{roles}\npair link on page = 15")
-    scene()
-  })
-}
+// Both themes of the first work, but the dark theme of the second can't.
+const good = "{page_and_link}\npair link on page = 4.5"
+const strict = "{page_and_link}\npair link on page = 15"
 
 test "each theme is reported, with the roles that moved" with scenarios {
   with_tool(() => {
-    expect run_command("good out") == CommandResult {
+    expect run_design([good]) == CommandResult {
       stdout: """
         light: 2 roles, 1 pairing met
         dark: 2 roles, 1 pairing met
@@ -36,7 +50,7 @@ test "each theme is reported, with the roles that moved" with scenarios {
 
 test "a withheld theme names its roles, and the exit code is 1" with scenarios {
   with_tool(() => {
-    expect run_command("strict out") == CommandResult {
+    expect run_design([strict]) == CommandResult {
       exit_code: 1,
       stdout: "light: 2 roles, 1 pairing met\n  link is blue 15, moved from 41\n",
       stderr: "dark: withheld\n  link on page needs 15, but the most that it can have is 12.63\n",
@@ -46,6 +60,7 @@ test "a withheld theme names its roles, and the exit code is 1" with scenarios {
 
 test "it's named even if nobody reads the rest of the report" with scenarios {
   with_tool(() => {
+    write_file("strict", with_preamble([strict]))
     tool = start_command("strict out")
     tool.close_output()
     expect tool.wait_for_exit(1m) == 141
@@ -56,7 +71,7 @@ test "it's named even if nobody reads the rest of the report" with scenarios {
 test "and even if the files can't be written" with scenarios {
   with_tool(() => {
     write_file("out", "not a folder")
-    ended = run_command("strict out")
+    ended = run_design([strict])
     expect ended.exit_code == 3 and ended.stderr.starts_with("dark: withheld\n")
   })
 }
@@ -69,56 +84,50 @@ const few_grays = """
   """
 
 test "if the effort runs out before any answer, that theme alone is withheld" with scenarios {
+  tangled = """
+    {few_grays}
+    themes easy, hard
+    role a = gray 75
+    role b = gray 75
+    role c = gray 50
+    role d = gray 25
+    pair a on b, d = 0, hard: 100
+    pair a on c = 0, hard: 50
+    pair b on c = 0, hard: 100
+    pair b on d = 0, hard: 50
+    pair c on d = 0, hard: 100
+    """
   with_tool(() => {
-    write_file(
-      "tangled",
-      """
-        {few_grays}
-        themes easy, hard
-        role a = gray 75
-        role b = gray 75
-        role c = gray 50
-        role d = gray 25
-        pair a on b, d = 0, hard: 100
-        pair a on c = 0, hard: 50
-        pair b on c = 0, hard: 100
-        pair b on d = 0, hard: 50
-        pair c on d = 0, hard: 100
-        """,
-    )
-    expect run_command("tangled out").exit_code == 0
-    expect read_file("out/color-themes/css/hard.css") is not none
+    expect run_text(tangled).exit_code == 0
+    expect written("css/hard.css") is not none
 
     reason = "no shades were found for a, b, c, d: a higher --effort searches longer"
-    expect run_command("tangled out --effort 0") == CommandResult {
+    expect run_text(tangled, "--effort 0") == CommandResult {
       exit_code: 1,
       stdout: "easy: 4 roles, 6 pairings met\n",
       stderr: "hard: withheld\n  {reason}\n",
     }
 
-    expect read_file("out/color-themes/css/easy.css") is not none
-    expect read_file("out/color-themes/css/hard.css") is none
-    expect read_file("out/color-themes/swatches.html") is some(page) and page.contains(reason)
+    expect written("css/easy.css") is not none
+    expect written("css/hard.css") is none
+    expect written("swatches.html") is some(page) and page.contains(reason)
   })
 }
 
 test "if it runs out after an answer, the theme is written with a warning" with scenarios {
+  tangled = """
+    {few_grays}
+    themes only
+    role a = gray 100
+    role b = gray 75
+    role c = gray 100
+    role d = gray 100
+    pair a on b, c = 50
+    pair a on d = 100
+    pair b, d on c = 100
+    """
   with_tool(() => {
-    write_file(
-      "tangled",
-      """
-        {few_grays}
-        themes only
-        role a = gray 100
-        role b = gray 75
-        role c = gray 100
-        role d = gray 100
-        pair a on b, c = 50
-        pair a on d = 100
-        pair b, d on c = 100
-        """,
-    )
-    expect run_command("tangled out --effort 0") == CommandResult {
+    expect run_text(tangled, "--effort 0") == CommandResult {
       stdout: """
         only: 4 roles, 5 pairings met
           a is gray 50, moved from 100
@@ -128,11 +137,11 @@ test "if it runs out after an answer, the theme is written with a warning" with 
         """,
     }
 
-    expect read_file("out/color-themes/css/only.css") is some(sheet)
+    expect written("css/only.css") is some(sheet)
       and sheet.contains(
         "a: #777777;\n  --color-b: #b9b9b9;\n  --color-c: #3b3b3b;\n  --color-d: #ffffff"
       )
-    expect run_command("tangled out") == CommandResult {
+    expect run_text(tangled) == CommandResult {
       stdout: """
         only: 4 roles, 5 pairings met
           a is gray 75, moved from 100
@@ -169,8 +178,7 @@ test "a theme that can work is written, though many roles surround the tight spo
   with_tool(() => {
     chip =
       "pair label, link on chip = 4\npair link on label = 4\npair chip, label, link on card = 2"
-    write_file("busy", "{preamble}\n{busy_page}\n{chip}")
-    ended = run_command("busy out")
+    ended = run_design([busy_page, chip])
     expect (ended.exit_code, ended.stderr) == (0, "")
   })
 }
@@ -178,18 +186,12 @@ test "a theme that can work is written, though many roles surround the tight spo
 test "and if that spot can't work, the roles around it aren't blamed" with scenarios {
   with_tool(() => {
     chip = "pair label, link on chip = 7\npair link on label = 3.5\npair chip on card = 1.1"
-    write_file("busy", "{preamble}\n{busy_page}\n{chip}")
     needs = "label on chip needs 7; link on chip needs 7; link on label needs 3.5"
-    expect run_command("busy out") == CommandResult {
+    expect run_design([busy_page, chip]) == CommandResult {
       exit_code: 1,
       stderr: "only: withheld\n  these can't all be met: {needs}\n",
     }
   })
-}
-
-fn run_design(lines: [Str]) -> CommandResult {
-  write_file("team.design", "{preamble}\n{lines.join("\n")}")
-  run_command("team.design out")
 }
 
 // Series s1, s2 and so on, which all have to be told apart.
@@ -203,8 +205,6 @@ fn chart(count: Int, pairing: Str) -> Text {
 
   lines.join("\n")
 }
-
-const white_page = "themes light\nrole page = pin #ffffff"
 
 // No three colors have 4.7 on each other.
 const badge = """
@@ -236,8 +236,7 @@ test "a chart that uses up the effort doesn't hide a badge that can't work" with
   set_time_limit(120s)
   effort = each("", "--effort 0")
   with_tool(() => {
-    write_file("site", "{preamble}\n{white_page}\n{chart(9, "page = 1.5")}\n{badge}")
-    expect_withheld(run_command("site out {effort}"), [
+    expect_withheld(run_design([white_page, chart(9, "page = 1.5"), badge], effort), [
       badge_conflict,
       no_shades_for("s1, s2, s3, s4, s5, s6, s7, s8, s9"),
     ])
@@ -430,8 +429,6 @@ const day_and_night = """
   role logo = pin #2457d6
   """
 
-fn written(path: Str) -> Text? { read_file("out/color-themes/{path}") }
-
 test "system.css is the usual theme's sheet, and then what a setting changes" with scenarios {
   with_tool(() => {
     ended = run_design([day_and_night, "pair text on page = 7", "system light, dark: night"])
@@ -581,8 +578,7 @@ test "a system.css that was pasted together by hand isn't overwritten" with scen
 
 test "the usual effort finds the closest shades for a product's palette" with scenarios {
   with_tool(() => {
-    write_file("palette", palette)
-    expect run_command("palette out") == CommandResult {
+    expect run_text(palette) == CommandResult {
       stdout: """
         light: 23 roles, 60 pairings and 10 gaps met
           text-secondary is gray 30, moved from 35
@@ -634,29 +630,27 @@ test "the usual effort finds the closest shades for a product's palette" with sc
 
 test "a design that can't be read ends with 2" with scenarios {
   with_tool(() => {
-    write_file("typo", "themes light\nrole page = grey")
-    expect run_command("typo out") == CommandResult {
+    expect run_text("themes light\nrole page = grey") == CommandResult {
       exit_code: 2,
       stderr: "rolecolors: line 2, column 13: no color named grey is declared above\n",
     }
 
-    write_file("empty", "")
-    expect run_command("empty out")
+    expect run_text("")
       == CommandResult { exit_code: 2, stderr: "rolecolors: there are no roles\n" }
     expect run_command("absent out")
       == CommandResult { exit_code: 2, stderr: "rolecolors: \"absent\": no such file or folder\n" }
-    expect run_command("good out --effort -1").exit_code == 2
+    expect run_design([good], "--effort -1").exit_code == 2
   })
 }
 
 test "a theme that's now withheld leaves nothing of an earlier run behind" with scenarios {
   with_tool(() => {
-    expect run_command("good out").exit_code == 0
-    expect read_file("out/color-themes/css/dark.css") is not none
+    expect run_design([good]).exit_code == 0
+    expect written("css/dark.css") is not none
 
-    expect run_command("strict out").exit_code == 1
-    expect read_file("out/color-themes/css/dark.css") is none
-    expect read_file("out/color-themes/themes.css") is some(sheet)
+    expect run_design([strict]).exit_code == 1
+    expect written("css/dark.css") is none
+    expect written("themes.css") is some(sheet)
       and sheet.contains("light")
       and not sheet.contains("dark")
   })
@@ -664,17 +658,15 @@ test "a theme that's now withheld leaves nothing of an earlier run behind" with 
 
 test "a mistake in the design leaves the earlier files alone" with scenarios {
   with_tool(() => {
-    _ = run_command("good out")
-    write_file("typo", "rol")
-    expect run_command("typo out").exit_code == 2
-    expect read_file("out/color-themes/css/dark.css") is not none
+    _ = run_design([good])
+    expect run_text("rol").exit_code == 2
+    expect written("css/dark.css") is not none
   })
 }
 
 // In dark, the text has a contrast of 4.24. The pair is on line 11.
 fn dim_design(needs: Str) -> Text {
   """
-    {preamble}
     themes light, dark
     role page = pin #ffffff, dark: pin #000000
     role text = pin #000000, dark: pin #707070
@@ -684,29 +676,26 @@ fn dim_design(needs: Str) -> Text {
 
 test "a decimal comma is a mistake, and doesn't lower a contrast" with scenarios {
   with_tool(() => {
-    _ = run_command("good out")
-    earlier = read_file("out/color-themes/themes.css") else panic("the first run wrote nothing")
-    write_file("comma", dim_design("light: 7, dark: 4,5"))
-    expect run_command("comma out") == CommandResult {
+    _ = run_design([good])
+    earlier = written("themes.css") else panic("the first run wrote nothing")
+    expect run_design([dim_design("light: 7, dark: 4,5")]) == CommandResult {
       exit_code: 2,
       stderr: "rolecolors: line 11, column 39: write the contrast with a decimal point, not a comma\n",
     }
 
-    expect read_file("out/color-themes/themes.css") == earlier
+    expect written("themes.css") == earlier
   })
 }
 
 test "a decimal point is read, and a comma before a theme's name needs no space" with scenarios {
   with_tool(() => {
-    write_file("point", dim_design("light: 7, dark: 4.5"))
-    expect run_command("point out") == CommandResult {
+    expect run_design([dim_design("light: 7, dark: 4.5")]) == CommandResult {
       exit_code: 1,
       stdout: "light: 2 roles, 1 pairing met\n",
       stderr: "dark: withheld\n  text on page needs 4.5, but the most that it can have is 4.24\n",
     }
 
-    write_file("tight", dim_design("21,light: 7,dark: 4"))
-    expect run_command("tight out")
+    expect run_design([dim_design("21,light: 7,dark: 4")])
       == CommandResult { stdout: "light: 2 roles, 1 pairing met\ndark: 2 roles, 1 pairing met\n" }
   })
 }
@@ -725,8 +714,7 @@ fn pale_text_design(formula: Str) -> Text {
 
 test "a division that's written // is a mistake, and isn't dropped" with scenarios {
   with_tool(() => {
-    write_file("slashes", pale_text_design("let contrast = abs(fg.r - bg.r) // 10"))
-    expect run_command("slashes out") == CommandResult {
+    expect run_text(pale_text_design("let contrast = abs(fg.r - bg.r) // 10")) == CommandResult {
       exit_code: 2,
       stderr: "rolecolors: line 2, column 33: divide with /, or put the comment on its own line\n",
     }
@@ -741,8 +729,7 @@ test "other comments may have numbers, even in a formula" with scenarios {
         // 10 to a point
         / 10
       """
-    write_file("comments", pale_text_design(formula))
-    expect run_command("comments out") == CommandResult {
+    expect run_text(pale_text_design(formula)) == CommandResult {
       stdout: "light: 2 roles, 1 pairing met\n  text is gray 55, moved from 95\n",
     }
   })
@@ -762,9 +749,9 @@ test "someone else's file is never destroyed" with scenarios {
   path = each("out/color-themes/notes.txt", "out/color-themes/css/extra.css")
   has_run_before = each(false, true)
   with_tool(() => {
-    if has_run_before { _ = run_command("good out") }
+    if has_run_before { _ = run_design([good]) }
     write_file(path, "mine")
-    expect run_command("good out") == CommandResult {
+    expect run_design([good]) == CommandResult {
       exit_code: 3,
       stderr: "rolecolors: nothing was written, since it would destroy {path}: move that file first\n",
     }
@@ -780,7 +767,7 @@ test "nor is one that's added while a run is under way" with scenarios {
   operation = each(1..=last_operation)
   with_tool(() => {
     scenarios.main_host().edit_disk(disk => { disk.supports_swaps = can_swap })
-    write_file("small", "{preamble}\nthemes light\nrole page = pin #fff")
+    write_file("small", with_preamble([white_page]))
     _ = run_command("small out")
     (ended, added) = sim.pause_at_file_operation(
       operation,
@@ -790,7 +777,7 @@ test "nor is one that's added while a run is under way" with scenarios {
     )
 
     if operation == last_operation { expect added is none }  // So no operation was left out.
-    if added is not none { expect read_file("out/color-themes/notes.txt") == "mine" }
+    if added is not none { expect written("notes.txt") == "mine" }
     if ended.stderr.contains("destroy") {
       expect ended.stderr.contains(" out/color-themes/notes.txt:")
     }
@@ -801,7 +788,7 @@ test "one that a crash left in the scratch folder is named, and not removed" wit
   with_tool(() => {
     path = "out/.color-themes.tmp/new/notes.txt"
     write_file(path, "mine")
-    expect run_command("good out") == CommandResult {
+    expect run_design([good]) == CommandResult {
       exit_code: 3,
       stderr: "rolecolors: a file that was added during a run is now {path}: move it, and run this again\n",
     }
@@ -812,24 +799,28 @@ test "one that a crash left in the scratch folder is named, and not removed" wit
 
 test "files beside the folder, and the Finder's in it, don't stop a run" with scenarios {
   with_tool(() => {
-    _ = run_command("good out")
+    _ = run_design([good])
     write_file("out/logo.svg", "mine")
     write_file("out/color-themes/css/.DS_Store", "")
-    expect run_command("good out").exit_code == 0
+    expect run_design([good]).exit_code == 0
     expect read_file("out/logo.svg") == "mine"
   })
 }
 
 test "two runs at once act as if one ran after the other" with scenarios {
   set_time_limit(120s)
-  with_tool(() => check_concurrent("good out", "strict out"))
+  with_tool(() => {
+    write_file("good", with_preamble([good]))
+    write_file("strict", with_preamble([strict]))
+    check_concurrent("good out", "strict out")
+  })
 }
 
 test "whatever fails, the files are all old or all new" with scenarios {
   set_time_limit(120s)
   with_tool(() => {
-    write_file("other", "{preamble}\nthemes light\nrole page = blue 98")
-    _ = run_command("strict out")
+    write_file("other", with_preamble(["themes light", "role page = blue 98"]))
+    _ = run_design([strict])
     check_all_or_nothing("other out", ignored_files: ["out/.color-themes.tmp"])
   })
 }

@@ -18,7 +18,10 @@ pub const palette: Str = embed "../examples/product.design"
 // An effort that no search in these tests uses up.
 pub const plenty = 1_000_000
 
-pub fn design_of(lines: [Str]) -> Design { design_file.parse("{preamble}\n{lines.join("\n")}") }
+// Returns the text of a design file. The first of the lines is its eighth.
+pub fn with_preamble(lines: [Str]) -> Text { "{preamble}\n{lines.join("\n")}" }
+
+pub fn design_of(lines: [Str]) -> Design { design_file.parse(with_preamble(lines)) }
 
 // Gives the lines one theme, named "only", and returns what becomes of it.
 pub fn verdict_of(lines: [Str], effort: Size = plenty) -> Verdict {
