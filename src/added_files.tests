@@ -98,14 +98,14 @@ test "files that are added at any step of a run are kept" with scenarios {
   })
 }
 
-test "and so they are if the disk stops working just after" with scenarios {
+test "added files are kept if the disk stops working just after they come" with scenarios {
   set_time_limit(120s)
   scenarios.run(write_sheet, autostart: false, () => {
     _ = run_with_added_files(each(true, false), each(1..=operation_limit), :disk_stops(2))
   })
 }
 
-test "or if they come during the writing, and the power fails at any step" with scenarios {
+test "files that are added during the writing outlast a power cut at any step" with scenarios {
   set_time_limit(120s)
   scenarios.run(write_sheet, autostart: false, () => {
     fault = Fault.power_cut(each(0..=change_limit), each(0, 1))
@@ -113,7 +113,7 @@ test "or if they come during the writing, and the power fails at any step" with 
   })
 }
 
-test "or whenever they're added, with any fault at any later step" (
+test "files that are added at any step outlast any fault at any later step" (
   can_swap: Bool,
   operation: Operation,
   fault: Fault,

@@ -32,7 +32,7 @@ test "a block leaves out the colors that the usual theme gives" {
     == ["dark-contrast: bold-night: text link"]
 }
 
-test "but bold's black text never ends up on night's black page" {
+test "a bold theme's black text never ends up on a night theme's black page" {
   expect blocks_for("system light, contrast: bold, dark: night")
     == ["dark: night: page text link", "contrast: bold: page text link border"]
 }

@@ -83,7 +83,7 @@ test "a system statement names the usual theme, and a theme for any settings in 
   }
 }
 
-test "its words can still be names" {
+test "the words of a system statement can still be names" {
   word = each("system", "dark", "contrast", "dark-contrast")
   read = parse("""
     let system = 1
@@ -161,7 +161,7 @@ test "anywhere in any comment, a line break is refused and other characters are 
   }
 }
 
-test "such a break is reported in its turn, and not as the mistake that it causes" {
+test "a line break in a comment is reported in its turn, and not as the mistake that it causes" {
   message = looks_like_break("0085")
   expect complaint("// a\u{85}role a = blue\npair a on page = 3") == "6:5: {message}"
   expect complaint("pair text on // a\u{85} page = 3") == "6:18: {message}"
@@ -197,7 +197,7 @@ test "a mistake is reported with its line and column" {
   expect complaint("let x =\n  1 + y") == "7:7: y isn't defined above"
 }
 
-test "so is a mistake in a gap" {
+test "a mistake in a gap is reported with its line and column" {
   expect complaint("gap text on page = 5 darker") == "6:10: expected from"
   expect complaint("gap card from page = none") == "6:5: no role named card is declared above"
   expect complaint("gap text from card = none") == "6:15: no role named card is declared above"
@@ -218,7 +218,7 @@ test "so is a mistake in a gap" {
   expect complaint("{gap} = dark: 5 apart, none") == "6:37: {usual_first}"
 }
 
-test "and a mistake in a system statement" {
+test "a mistake in a system statement is reported with its line and column" {
   expect complaint("system dusk") == "6:8: no theme named dusk is declared above"
   expect complaint("system light, dark: dusk") == "6:21: no theme named dusk is declared above"
   expect complaint_about_file("system a\nthemes a") == "1:8: no theme named a is declared above"
@@ -318,7 +318,7 @@ test "no formula loses a number to //, and any other // in it starts a comment" 
   }
 }
 
-test "that holds on a formula's later lines, but not before it or in other statements" {
+test "// before a digit is refused on any line of a formula, and nowhere else" {
   expect complaint("let x = 1 + // é\n\n  // 3\n\t(fg.r // 2)") == "9:8: {use_slash}"
   expect complaint("let x =\r  fg.r // 2") == "7:8: {use_slash}"
   expect complaint("let x = fg.r //{each("", " x", " (2)", " -2", " .5", "/ 2")}") == "accepted"

@@ -5,7 +5,7 @@ fn sample(name: Str) -> Theme {
   theme_of(["role page = pin #00fa0b", "role button-label = blue"], name)
 }
 
-test "style sheets" {
+test "each theme has its own style sheet, and a block in themes.css" {
   files = style_sheets([sample("light"), sample("dark")])
   expect files.map(file => file.path) == ["css/light.css", "css/dark.css", "themes.css"]
 
@@ -15,7 +15,7 @@ test "style sheets" {
     == "/* {notice} */\n[data-theme=\"light\"] {properties}[data-theme=\"dark\"] {properties}"
 }
 
-test "Android resources" {
+test "a theme's Android file has a color resource for each role" {
   expect android_resources(sample("dark")) == File {
     path: "android/dark/theme_colors.xml",
     contents: """
@@ -30,7 +30,7 @@ test "Android resources" {
   }
 }
 
-test "an asset catalog" {
+test "the asset catalog has a folder for each theme, and a color set for each role" {
   files = apple_catalog([sample("dark")])
   expect files.map(file => file.path) == [
     "apple/Themes.xcassets/Contents.json",

@@ -32,7 +32,7 @@ test "arithmetic follows the usual precedence" {
   expect value_of("3 * 2^-1") == 1.5
 }
 
-test "the built-in functions and inputs" {
+test "the built-in functions and inputs have their usual values" {
   expect value_of("min(2, 3) * 10 + max(2, 3)") == 23.0
   expect value_of("abs(-2) + sqrt(100) + cbrt(27)") == 15.0
   expect (value_of("ln(10) + exp(1)") else 0.0).is_near(2.302585 + 2.718282, 1e-6)
@@ -40,7 +40,7 @@ test "the built-in functions and inputs" {
     == [1.0, 2.0, 3.0, 4.0, 5.0, 6.0]
 }
 
-test "each comparison, on either side of a tie and at it" (left: u8, right: u8) {
+test "each comparison is right on either side of a tie, and at it" (left: u8, right: u8) {
   for (symbol, holds) in [
     ("<", left < right),
     ("<=", left <= right),

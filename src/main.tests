@@ -55,7 +55,7 @@ test "a withheld theme names its roles, and the exit code is 1" with scenarios {
   })
 }
 
-test "it's named even if nobody reads the rest of the report" with scenarios {
+test "a withheld theme is named even if nobody reads the rest of the report" with scenarios {
   with_tool(() => {
     write_file("strict", with_preamble([strict]))
     tool = start_command("strict out")
@@ -65,7 +65,7 @@ test "it's named even if nobody reads the rest of the report" with scenarios {
   })
 }
 
-test "and even if the files can't be written" with scenarios {
+test "a withheld theme is named even if the files can't be written" with scenarios {
   with_tool(() => {
     write_file("out", "not a folder")
     ended = run_design([strict])

@@ -34,7 +34,7 @@ test "someone else's file is never destroyed" with scenarios {
   })
 }
 
-test "nor is one that's added while a run is under way" with scenarios {
+test "a file that's added while a run is under way is never destroyed" with scenarios {
   set_time_limit(120s)
   can_swap = each(true, false)
   last_operation = 400
@@ -58,7 +58,7 @@ test "nor is one that's added while a run is under way" with scenarios {
   })
 }
 
-test "one that a crash left in the scratch folder is named, and not removed" with scenarios {
+test "someone's file that a crash left in the scratch folder is named, not removed" with scenarios {
   with_tool(() => {
     path = "out/.color-themes.tmp/new/notes.txt"
     write_file(path, "mine")

@@ -41,7 +41,7 @@ test "if the effort runs out before any answer, that theme alone is withheld" wi
   })
 }
 
-test "if it runs out after an answer, the theme is written with a warning" with scenarios {
+test "if the effort runs out after an answer, the theme is written with a warning" with scenarios {
   tangled = """
     {few_grays}
     themes only
@@ -110,7 +110,7 @@ test "a theme that can work is written, though many roles surround the tight spo
   })
 }
 
-test "and if that spot can't work, the roles around it aren't blamed" with scenarios {
+test "the many roles around a tight spot that can't work aren't blamed" with scenarios {
   with_tool(() => {
     chip = "pair label, link on chip = 7\npair link on label = 3.5\npair chip on card = 1.1"
     needs = "label on chip needs 7; link on chip needs 7; link on label needs 3.5"
@@ -170,7 +170,7 @@ test "a chart that uses up the effort doesn't hide a badge that can't work" with
   })
 }
 
-test "that holds even if they share a page that may move" with scenarios {
+test "a chart doesn't hide a badge that can't work, even on a page that may move" with scenarios {
   set_time_limit(120s)
   with_tool(() => {
     page = "themes light\nrole page = gray 100"
@@ -181,7 +181,7 @@ test "that holds even if they share a page that may move" with scenarios {
   })
 }
 
-test "nor does the badge hide a chart that can't work" with scenarios {
+test "a badge that can't work doesn't hide a chart that can't either" with scenarios {
   set_time_limit(120s)
   with_tool(() => {
     expect_withheld(run_design([white_page, badge, chart(10, "page = 1.5")]), [

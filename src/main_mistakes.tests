@@ -82,7 +82,7 @@ test "a division that's written // is a mistake, and isn't dropped" with scenari
   })
 }
 
-test "other comments may have numbers, even in a formula" with scenarios {
+test "a comment that can't pass for a division may have numbers, even in a formula" with scenarios {
   with_tool(() => {
     formula = """
       // 10 steps of red make one point

@@ -34,7 +34,7 @@ test "system.css is the usual theme's sheet, and then what a setting changes" wi
   })
 }
 
-test "a block has a role that only moved for its contrast" with scenarios {
+test "a block of system.css has a role that only moved for its contrast" with scenarios {
   with_tool(() => {
     ended = run_design([
       "themes light, bold",
@@ -56,7 +56,7 @@ test "a block has a role that only moved for its contrast" with scenarios {
   })
 }
 
-test "the blocks have a fixed order, whatever the statement's" with scenarios {
+test "the blocks of system.css have a fixed order, whatever the statement's" with scenarios {
   with_tool(() => {
     ended = run_design([
       "themes light, night, bold, bold-night",
@@ -87,7 +87,7 @@ test "the blocks have a fixed order, whatever the statement's" with scenarios {
   })
 }
 
-test "an empty block is neither written nor counted" with scenarios {
+test "an empty block of system.css is neither written nor counted" with scenarios {
   with_tool(() => {
     ended = run_design([
       "themes system, contrast",
@@ -136,7 +136,7 @@ test "a withheld theme has no block, and a withheld usual one leaves no system.c
   })
 }
 
-test "an unknown theme or setting is a mistake" with scenarios {
+test "an unknown theme or setting in a system statement is a mistake" with scenarios {
   (exception, message) = each(
     ("dark: dusk", "column 21: no theme named dusk is declared above"),
     ("night: night", "column 15: expected dark, contrast or dark-contrast"),

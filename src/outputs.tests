@@ -260,7 +260,7 @@ test "a system statement gives each visitor one whole theme, and changes no othe
   expect files.filter(file => file.path != "system.css") == files_of(sample.text, plenty)
 }
 
-test "that's so however four themes share a role's color, and whichever are named or withheld" {
+test "each visitor gets one whole theme, however four share colors or are named or withheld" {
   var text = "{preamble}\nthemes usual, a, b, c, broken\n"
   for n in 0..24 {
     (a, b, c) = (n % 2, n / 2 % 3, n / 6)

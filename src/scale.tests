@@ -28,7 +28,7 @@ test "a scale rises evenly from black to white through the house color" (house: 
   expect_even_scale(house)
 }
 
-test "so do the scales of colors on the edges of sRGB" {
+test "the scales of colors on the edges of sRGB rise evenly from black to white" {
   edges: [u8; 4] = [0, 1, 254, 255]
   expect_even_scale(Rgb {
     red: edges[each(0..4)],

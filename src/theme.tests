@@ -198,7 +198,7 @@ fn design_with_chip(seed: u64) -> List<Text> {
   lines + ["pair {outer} on card = {[1.1, 1.5, 2.0][rng.below(3)]}"]
 }
 
-test "the usual effort is enough to make such a theme, or to find the pairings at fault" (
+test "the usual effort makes a theme with one tight group, or finds the pairings at fault" (
   seed: u64,
 ) {
   set_time_limit(120s)
@@ -218,7 +218,7 @@ fn palette_variant(seed: u64) -> Text {
   lines.join("\n")
 }
 
-test "it's also enough to be sure of the closest shades for palettes with gaps" {
+test "the usual effort is enough to be sure of the closest shades for palettes with gaps" {
   set_time_limit(120s)
   for brief in design_file.parse(palette_variant(u64(each(0..30)))).briefs {
     expect make(brief, usual_effort) is :made(made) and made.is_closest
