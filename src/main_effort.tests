@@ -1,14 +1,7 @@
 // What the command finds with the usual effort, and what it says when the effort runs out.
 import server/scenarios { CommandResult }
 import ./main { run_design, run_text, white_page, with_tool, written }
-import ./sample_designs { palette }
-
-// Five grays, whose channels are 0, 59, 119, 185 and 255.
-const few_grays = """
-  let contrast = abs(fg.g - bg.g)
-  shades 0, 25, 50, 75, 100
-  color gray = #777
-  """
+import ./sample_designs { few_grays, palette }
 
 test "if the effort runs out before any answer, that theme alone is withheld" with scenarios {
   tangled = """

@@ -1,6 +1,7 @@
 // What the command does with a mistake in the design or the command line.
 import server/scenarios { CommandResult, run_command }
 import ./main { good, run_design, run_text, white_page, with_tool, written }
+import ./sample_designs { few_grays }
 
 test "a design that can't be read ends with 2" with scenarios {
   with_tool(() => {
@@ -102,6 +103,26 @@ test "a line separator in a comment is a mistake, and doesn't hide a pairing" wi
     expect run_design([white_page, "role text = gray 95", hidden]) == CommandResult {
       exit_code: 2,
       stderr: "rolecolors: line 11, column 13: a comment can't have U+2028, which may look like a line break\n",
+    }
+  })
+}
+
+test "a line break in a comment is blamed, and not the role that it hides" with scenarios {
+  with_tool(() => {
+    hidden = "// ink\u{85}role text = gray 25"
+    expect run_text("{few_grays}\n{white_page}\n{hidden}\npair text on page = 100\n")
+      == CommandResult {
+        exit_code: 2,
+        stderr: "rolecolors: line 6, column 7: a comment can't have U+0085, which may look like a line break\n",
+      }
+  })
+}
+
+test "a design without a formula is a mistake" with scenarios {
+  with_tool(() => {
+    expect run_text(white_page) == CommandResult {
+      exit_code: 2,
+      stderr: "rolecolors: there's no formula: add `let contrast = …`\n",
     }
   })
 }

@@ -1,6 +1,6 @@
 // What the command writes and reports for a `system` statement.
 import server/scenarios { CommandResult, write_file }
-import ./main { run_design, with_tool, written }
+import ./main { run_design, run_text, with_tool, written }
 
 const day_and_night = """
   themes light, night
@@ -84,6 +84,40 @@ test "the blocks of system.css have a fixed order, whatever the statement's" wit
       "@media (prefers-contrast: more) \{",
       "@media (prefers-color-scheme: dark) and (prefers-contrast: more) \{",
     ]
+  })
+}
+
+test "the last block of system.css puts back a usual color that another changed" with scenarios {
+  with_tool(() => {
+    ended = run_text("""
+      let contrast = abs(fg.g - bg.g)
+      themes light, night, bold
+      role page = pin #ffffff, night: pin #000000
+      role text = pin #333333, night: pin #cccccc, bold: pin #000000
+      role logo = pin #2457d6
+      pair text on page = 200
+      system light, dark: night, contrast: bold
+      """)
+    expect ended == CommandResult {
+      stdout: """
+        light: 3 roles, 1 pairing met
+        night: 3 roles, 1 pairing met
+        bold: 3 roles, 1 pairing met
+        system.css: 3 colors from light, 2 from night, 2 from bold
+
+        """,
+    }
+
+    sheet = written("system.css") else panic("there's no system.css")
+    expect sheet.ends_with("""
+      @media (prefers-contrast: more) \{
+        :root \{
+          --color-page: #ffffff;
+          --color-text: #000000;
+        }
+      }
+
+      """)
   })
 }
 

@@ -1,8 +1,9 @@
-// Designs for tests, under WCAG 2's formula.
+// Designs for tests.
 import ./design { Design }
 import ./design_file
 import ./theme { Theme, Verdict }
 
+// The usual start for a design: WCAG 2's formula, and two house colors.
 pub const preamble = """
   let linear(c) = if c / 255 <= 0.04045 then c / 255 / 12.92 else ((c / 255 + 0.055) / 1.055) ^ 2.4
   let luminance(r, g, b) = 0.2126 * linear(r) + 0.7152 * linear(g) + 0.0722 * linear(b)
@@ -11,6 +12,14 @@ pub const preamble = """
   let contrast = max(above, below) / min(above, below)
   color gray = #777777
   color blue = #2457d6
+  """
+
+// Another start for a design: a simple formula, and five grays whose channels are 0, 59, 119, 185
+// and 255.
+pub const few_grays = """
+  let contrast = abs(fg.g - bg.g)
+  shades 0, 25, 50, 75, 100
+  color gray = #777
   """
 
 pub const palette: Str = embed "../examples/product.design"
