@@ -21,8 +21,12 @@ pub data Findings {
   conflicts: List<Conflict>,  // no two of these share a rule
   undecided: List<Int>,       // the roles that the effort didn't last for
   rest: List<Int>,            // the rules that are in no conflict, and on none of those roles
-  options: List<Int>,         // an answer to those rules
 }
+
+// The picks meet the rest of the rules, which is all of them if nothing else was found.
+pub data Attempt { picks: List<Int>, found: Findings }
+
+pub fn Findings.are_all_clear(self) -> Bool { @conflicts.is_empty() and @undecided.is_empty() }
 
 pub spec fn Findings.accounts_for(self, at: Int, rule: Rule) -> Bool {
   @rest.has(at)
@@ -31,19 +35,19 @@ pub spec fn Findings.accounts_for(self, at: Int, rule: Rule) -> Bool {
     or @undecided.has(rule.second)
 }
 
-// Sets rules aside until it has an answer to the rest.
-pub fn find(costs: [Costs], rules: [Rule], effort: Size) -> Findings {
-  claim every conflict in result.conflicts { is_conflict(costs, rules, conflict.rules) }
-  claim every at, rule in rules { result.accounts_for(at, rule) }
-  claim result.undecided.is_empty() or solver.Search.spend_effort.calls.size > effort
+// Answers the whole puzzle if it can. Otherwise it sets rules aside until it can answer the rest.
+pub fn solve_or_explain(costs: [Costs], rules: [Rule], effort: Size) -> Attempt {
+  claim every conflict in result.found.conflicts { is_conflict(costs, rules, conflict.rules) }
+  claim every at, rule in rules { result.found.accounts_for(at, rule) }
+  claim result.found.undecided.is_empty() or solver.Search.spend_effort.calls.size > effort
   claim every picks: List<Int> {
     if is_answer(picks, costs, rules) and solver.are_cheapest(picks) {
-      result.conflicts.is_empty() and result.undecided.is_empty()
+      result.found.are_all_clear()
     }
   }
 
   // A rule that nothing can meet is a conflict by itself, which takes no search to see.
-  var found = Findings { conflicts: [], undecided: [], rest: [], options: [] }
+  var found = Findings { conflicts: [], undecided: [], rest: [] }
   for at, rule in rules {
     invariant every conflict in found.conflicts { is_conflict(costs, rules, conflict.rules) }
 
@@ -59,14 +63,10 @@ pub fn find(costs: [Costs], rules: [Rule], effort: Size) -> Findings {
     invariant every at, rule in rules { found.accounts_for(at, rule) }
 
     match answer_to(costs, rules, found.rest, effort) {
-      :found(options) => {
+      :found(picks) => {
         conflicts = found.conflicts.sorted_by(conflict => conflict.rules[0])
-        return Findings {
-          conflicts,
-          undecided: found.undecided.sorted(),
-          rest: found.rest,
-          options,
-        }
+        undecided = found.undecided.sorted()
+        return Attempt { picks, found: Findings { conflicts, undecided, rest: found.rest } }
       }
       :impossible => {
         conflict = shrink(costs, rules, found.rest, effort)

@@ -10,7 +10,7 @@ test "each conflict is real and has no innocent rule, and none is left out" (see
   set_time_limit(120s)
   sample = random_sample(seed, max_roles: 6)
   var rest = List.filled_by(sample.plain_rules.size, at => at)
-  for conflict in find(sample.costs, sample.rules(), plenty).conflicts {
+  for conflict in solve_or_explain(sample.costs, sample.rules(), plenty).found.conflicts {
     expect conflict.is_minimal and not can_meet(sample, conflict.rules)
     for spared in conflict.rules {
       expect can_meet(sample, conflict.rules.filter(at => at != spared))
@@ -24,6 +24,6 @@ test "each conflict is real and has no innocent rule, and none is left out" (see
 
 test "four roles that compete for three options are one conflict" {
   sample = all_different(4, 3)
-  expect find(sample.costs, sample.rules(), plenty).conflicts
+  expect solve_or_explain(sample.costs, sample.rules(), plenty).found.conflicts
     == [Conflict { rules: [0, 1, 2, 3, 4, 5], is_minimal: true }]
 }

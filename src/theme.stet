@@ -75,9 +75,10 @@ pub fn make(brief: Brief, effort: Size) -> Verdict {
     is_answer(favorites, costs, rules) and solver.are_cheapest(favorites)
   }
 
-  found = conflicts.find(costs, rules, effort)
-  if found.conflicts.is_empty() and found.undecided.is_empty() {
-    improved = solver.improve(costs, rules, found.options, effort)
+  attempt = conflicts.solve_or_explain(costs, rules, effort)
+  found = attempt.found
+  if found.are_all_clear() {
+    improved = solver.improve(costs, rules, attempt.picks, effort)
     colors = checked_colors(brief, demands, improved.options)
     return :made(Theme { brief, colors, is_closest: improved.is_cheapest })
   }
@@ -94,7 +95,7 @@ pub fn make(brief: Brief, effort: Size) -> Verdict {
   if not found.undecided.is_empty() { troubles.push(:undecided(copy found.undecided)) }
 
   // These colors aren't written, but they show that nothing else is at fault.
-  _colors = checked_colors(brief, found.rest.map(at => demands[at]), found.options)
+  _colors = checked_colors(brief, found.rest.map(at => demands[at]), attempt.picks)
   prove every conflict in found.conflicts {
     every at in conflict.rules {
       any named in troubles { names(named, demands[at]) }
