@@ -1,7 +1,7 @@
 // Makes a theme from its brief, or says why it has to be withheld.
 part theme_meaning, theme_proofs
 
-import ./conflicts
+import ./conflicts { Attempt }
 import ./design { Brief, Demand, Gap, Pairing, Wish }
 import ./formula { Formula }
 import ./puzzle { Costs, Rule, is_answer, is_choice }
@@ -44,25 +44,40 @@ pub type Trouble =
   | undecided(roles: List<Int>)               // the effort ran out before these had any shades
 
 pub fn make(brief: Brief, effort: Size) -> Verdict {
-  // The theme answers to the whole brief, with no pairing, gap or pin left out.
-  claim if result is :made(made) { identical(made.brief, brief) }
+  // The verdict answers to the whole brief, with no pairing, gap or pin left out.
+  claim result.is_about(brief)
 
-  // A theme is withheld only if the demands that are named can't be met, or the effort is spent.
-  claim if result is :withheld(named, troubles) {
-    identical(named, brief) and not troubles.is_empty() and every found in troubles {
-      if found is :undecided(roles) {
-        not roles.is_empty() and solver.Search.spend_effort.calls.size > effort
-      } else {
-        is_fair(brief, found)
-      }
-    }
+  // A withheld theme has reasons, and each is fair. Whatever the effort, all that they don't name
+  // can be met.
+  claim if result is :withheld(_, troubles) {
+    not troubles.is_empty()
+      and (every found in troubles { is_fair(brief, found) })
+      and cover_the_fault(brief, troubles)
   }
 
-  // Whatever the effort, all that isn't named can be met.
-  claim if result is :withheld(_, troubles) { cover_the_fault(brief, troubles) }
+  // Roles are only left undecided once the effort is spent.
+  claim if result is :withheld(_, troubles) and has_undecided(troubles) {
+    solver.Search.spend_effort.calls.size > effort
+  }
 
   // If the preferred shades work, it's made however little effort is allowed.
   claim if needs_no_moves(brief) { result is :made(_) }
+
+  posed = puzzle_for(brief)
+  attempt = conflicts.solve_or_explain(posed.costs, posed.rules, effort)
+  if attempt.found.are_all_clear() {
+    :made(closest_theme(brief, posed, attempt.picks, effort))
+  } else {
+    :withheld(brief, troubles_for(brief, posed, attempt))
+  }
+}
+
+// A brief as the solver sees it. Each rule stands for the demand at the same position.
+type Puzzle { demands: List<Demand>, costs: List<Costs>, rules: List<Rule> }
+
+fn puzzle_for(brief: Brief) -> Puzzle {
+  claim result.is_faithful_to(brief)
+  claim if needs_no_moves(brief) { result.is_answered_by_favorites() }
 
   options = brief.roles.map(role => options_for(role.wish))
 
@@ -75,27 +90,49 @@ pub fn make(brief: Brief, effort: Size) -> Verdict {
     is_answer(favorites, costs, rules) and solver.are_cheapest(favorites)
   }
 
-  attempt = conflicts.solve_or_explain(costs, rules, effort)
-  found = attempt.found
-  if found.are_all_clear() {
-    improved = solver.improve(costs, rules, attempt.picks, effort)
-    colors = checked_colors(brief, demands, improved.options)
-    return :made(Theme { brief, colors, is_closest: improved.is_cheapest })
-  }
-
-  prove every conflict in found.conflicts {
-    are_at_fault(brief, conflict.rules.map(at => demands[at]))
+  prove every chosen: List<Int> {
+    if conflicts.is_conflict(costs, rules, chosen) {
+      are_at_fault(brief, chosen.map(at => demands[at]))
+    }
   } by {
-    conflict_is_at_fault(brief, demands, options, costs, rules, conflict.rules)
+    conflict_is_at_fault(brief, demands, options, costs, rules, chosen)
   }
 
+  Puzzle { demands, costs, rules }
+}
+
+// Starts from picks that meet every rule, and looks for closer ones.
+fn closest_theme(brief: Brief, posed: Puzzle, picks: [Int], effort: Size) -> Theme {
+  proved require posed.is_faithful_to(brief)
+  claim identical(result.brief, brief)
+
+  improved = solver.improve(posed.costs, posed.rules, picks, effort)
+  colors = checked_colors(brief, posed.demands, improved.options)
+  Theme { brief, colors, is_closest: improved.is_cheapest }
+}
+
+// Puts what the search found in the brief's terms.
+fn troubles_for(brief: Brief, posed: Puzzle, attempt: Attempt) -> List<Trouble> {
+  proved require posed.is_faithful_to(brief)
+  proved require every conflict in attempt.found.conflicts {
+    conflicts.is_conflict(posed.costs, posed.rules, conflict.rules)
+  }
+
+  proved require every at, rule in posed.rules { attempt.found.accounts_for(at, rule) }
+  claim result.is_empty() == attempt.found.are_all_clear()
+  claim if has_undecided(result) { not attempt.found.undecided.is_empty() }
+  claim every named in result { is_fair(brief, named) }
+  claim cover_the_fault(brief, result)
+
+  found = attempt.found
+  demands = posed.demands
   var troubles = found.conflicts.map(
     conflict => trouble(brief, conflict.rules.map(at => demands[at]), conflict.is_minimal)
   )
   if not found.undecided.is_empty() { troubles.push(:undecided(copy found.undecided)) }
 
-  // These colors aren't written, but they show that nothing else is at fault.
-  _colors = checked_colors(brief, found.rest.map(at => demands[at]), attempt.picks)
+  rest = found.rest.map(at => demands[at])
+  check_can_be_met(brief, rest, attempt.picks)
   prove every conflict in found.conflicts {
     every at in conflict.rules {
       any named in troubles { names(named, demands[at]) }
@@ -103,14 +140,21 @@ pub fn make(brief: Brief, effort: Size) -> Verdict {
   }
 
   prove every at, demand in demands {
-    meets(brief, demand, _colors) or any named in troubles { names(named, demand) }
+    lists(rest, demand) or any named in troubles { names(named, demand) }
   } by {
-    prove found.accounts_for(at, rules[at])
+    prove found.accounts_for(at, posed.rules[at])
     cases found.rest.has(at)
   }
 
-  prove meet_the_rest(brief, troubles, _colors)
-  :withheld(brief, troubles)
+  proof rest_covers_the_fault(brief, troubles, rest)
+  troubles
+}
+
+// A withheld theme has no colors. But measuring these shows that nothing unnamed is at fault.
+fn check_can_be_met(brief: Brief, demands: [Demand], picks: [Int]) {
+  claim can_be_met(brief, demands)
+
+  _ = checked_colors(brief, demands, picks)
 }
 
 fn rules_for(
@@ -192,6 +236,7 @@ fn options_for(wish: Wish) -> List<Option> {
 }
 
 fn trouble(brief: Brief, blamed: [Demand], is_minimal: Bool) -> Trouble {
+  claim result is not :undecided(_)
   claim if are_at_fault(brief, blamed) { is_fair(brief, result) }
   claim every demand in blamed { names(result, demand) }
 

@@ -56,13 +56,19 @@ spec fn are_at_fault(brief: Brief, blamed: [Demand]) -> Bool {
   }
 }
 
+// Says that a trouble blames only demands that can't be met. An undecided one blames none, and just
+// has to say which roles it's about.
 spec fn is_fair(brief: Brief, found: Trouble) -> Bool {
   match found {
     :out_of_reach(pairing, _) => are_at_fault(brief, [Demand.pairing(pairing)])
     :too_narrow(gap, _) => are_at_fault(brief, [Demand.gap(gap)])
     :conflict(demands, _) => are_at_fault(brief, demands)
-    :undecided(_) => false
+    :undecided(roles) => not roles.is_empty()
   }
+}
+
+spec fn has_undecided(troubles: [Trouble]) -> Bool {
+  any found in troubles { found is :undecided(_) }
 }
 
 // Says that some colors which the roles may have meet every pairing and gap that isn't named.

@@ -1,6 +1,44 @@
 // What links a brief to the puzzle that the solver is given.
 part of theme
 
+// Says that the puzzle has a rule on the roles of each of the brief's demands, and that rules only
+// conflict if their demands do.
+spec fn Puzzle.is_faithful_to(self, brief: Brief) -> Bool {
+  (every demand in @demands { asks_for(brief, demand) })
+    and (every pairing in brief.pairings { lists(@demands, Demand.pairing(pairing)) })
+    and (every gap in brief.gaps { lists(@demands, Demand.gap(gap)) })
+    and @rules.size == @demands.size
+    and (every at, rule in @rules { is_on_roles_of(rule, @demands[at]) })
+    and every chosen: List<Int> {
+      if conflicts.is_conflict(@costs, @rules, chosen) {
+        are_at_fault(brief, chosen.map(at => @demands[at]))
+      }
+    }
+}
+
+spec fn lists(demands: [Demand], wanted: Demand) -> Bool {
+  any demand in demands { identical(demand, wanted) }
+}
+
+spec fn is_on_roles_of(rule: Rule, demand: Demand) -> Bool {
+  match demand {
+    :pairing(pairing) => rule.first == pairing.foreground and rule.second == pairing.background
+    :gap(gap) => rule.first == gap.role and rule.second == gap.other
+  }
+}
+
+spec fn Puzzle.is_answered_by_favorites(self) -> Bool {
+  any picks: List<Int> {
+    is_answer(picks, @costs, @rules) and solver.are_cheapest(picks)
+  }
+}
+
+spec fn can_be_met(brief: Brief, demands: [Demand]) -> Bool {
+  any colors: List<Rgb> {
+    grants_all(brief, colors) and every demand in demands { meets(brief, demand, colors) }
+  }
+}
+
 spec fn offers_all(wish: Wish, options: [Option]) -> Bool {
   every color: Rgb {
     if grants(wish, color) {
@@ -73,5 +111,23 @@ proof fn conflict_is_at_fault(
     }
 
     prove is_choice(picks, costs)
+  }
+}
+
+// Any colors that meet the rest would meet all that the troubles leave unnamed.
+proof fn rest_covers_the_fault(brief: Brief, troubles: [Trouble], rest: [Demand]) {
+  require can_be_met(brief, rest)
+  require every demand: Demand {
+    if asks_for(brief, demand) {
+      lists(rest, demand) or any found in troubles { names(found, demand) }
+    }
+  }
+
+  claim cover_the_fault(brief, troubles)
+
+  prove every colors: List<Rgb> {
+    if grants_all(brief, colors) and every demand in rest { meets(brief, demand, colors) } {
+      meet_the_rest(brief, troubles, colors)
+    }
   }
 }
