@@ -1,5 +1,6 @@
 // Reads a design file, whose format README.md describes.
 import scan { Scanner }
+import ./comments
 import ./declarations { Declarations, GapStatement, Pair, PerTheme, Request, Spacing }
 import ./design { Design, Direction, Scale, SystemSetting, SystemThemes, Width, is_name }
 import ./formula { Definitions }
@@ -27,16 +28,11 @@ pub fn parse(text: Str) -> Design {
   plain = text.trim_prefix("\u{feff}").replace("\r\n", "\n").replace("\r", "\n")
   lines = plain.lines()
   var draft = Draft { definitions: Definitions.new() }
-  for statement in statements(lines) {
-    var input = scan.new(statement.text, scan.Comments { line: "//" })
-    draft.read_statement(edit input) catch e {
-      position = scan.Position { line: statement.first_line + e.line - 1, column: e.column }
-      refuse_breaks_in_comments(lines[..position.line])  // One of those may be the real cause.
-      fail Mistake { position, message: e.message }
-    }
-  }
+  first_mistake = draft.read_lines(lines)
 
-  refuse_breaks_in_comments(lines)
+  // A line break that's hidden on that mistake's line, or above it, may be the real cause.
+  refuse_breaks_in_comments(lines[..first_mistake?.position?.line else lines.size])
+  if first_mistake is some(mistake) { fail mistake }
   draft.finish()
 }
 
@@ -52,7 +48,7 @@ type Statement { first_line: Int, text: Text }
 fn statements(lines: [Str]) -> List<Statement> {
   var found = List<Statement>(), previous_line = 0
   for at, line in lines {
-    if line.is_blank() or line.trim_start().starts_with("//") { continue }
+    if line.is_blank() or comments.is_whole_line(line) { continue }
     number = at + 1
     if line[0].is_space() and not found.is_empty() {
       found[found.size - 1].text.add("\n".repeat(number - previous_line) + line)
@@ -66,20 +62,12 @@ fn statements(lines: [Str]) -> List<Statement> {
   found
 }
 
-// Only some editors end a line at these, so there's no telling whether what follows one is meant to
-// be part of the comment.
-const other_line_breaks: List<Char> = ['\u{b}', '\u{c}', '\u{85}', '\u{2028}', '\u{2029}']
-
 fn refuse_breaks_in_comments(lines: [Str]) {
-  for at, line in lines {
-    (code, some(comment)) = line.cut_text("//") else continue
-    characters = comment.char_list()
-    offset = characters.find_where(character => other_line_breaks.has(character)) else continue
-    name = "U+{Int(characters[offset]).hex(4).upper_ascii()}"
-    fail Mistake {
-      position: scan.Position { line: at + 1, column: code.char_count() + "//".size + offset + 1 },
-      message: "a comment can't have {name}, which may look like a line break",
-    }
+  hidden = comments.find_hidden_break(lines) else return
+  name = "U+{Int(hidden.character).hex(4).upper_ascii()}"
+  fail Mistake {
+    position: hidden.position,
+    message: "a comment can't have {name}, which may look like a line break",
   }
 }
 
@@ -88,6 +76,19 @@ type Draft {
   definitions: Definitions,
   tones: List<Tone>? = none,
   declared: Declarations = Declarations {},
+}
+
+// Reads statements until one has a mistake, and returns that.
+fn Draft.read_lines(edit self, lines: [Str]) -> Mistake? {
+  for statement in statements(lines) {
+    var input = comments.scanner(statement.text)
+    @read_statement(edit input) catch e {
+      position = scan.Position { line: statement.first_line + e.line - 1, column: e.column }
+      return Mistake { position, message: e.message }
+    }
+  }
+
+  none
 }
 
 fn Draft.read_statement(edit self, edit input: Scanner) {

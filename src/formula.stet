@@ -5,13 +5,13 @@
 part formula_meaning
 
 import scan { Scanner }
+import ./comments
 import ./rgb { Rgb }
 
 // The channels of the two colors, from 0 to 255. They're the first values of every formula.
 const inputs: List<Text> = ["fg.r", "fg.g", "fg.b", "bg.r", "bg.g", "bg.b"]
 
 const keywords: List<Text> = ["if", "then", "else"]
-const blanks = ascii_set(" \t")
 const letters = ascii_set_where(c => c is 'a'..='z' | 'A'..='Z' | '_')
 const word_characters = ascii_set_where(c => letters.has(c) or c is '0'..='9' | '.')
 
@@ -96,16 +96,8 @@ pub fn Definitions.read(edit self, edit input: Scanner) {
 
 // Python divides with `//`. Here it starts a comment, which would silently drop the divisor.
 fn refuse_double_slash(input: Scanner) {
-  var line_start = input.offset()
-  for line in input.rest.split('\n') {
-    (terms, comment) = line.cut_text("//")
-    if not terms.is_blank() and comment?.trim_chars(blanks).get(0) is some('0'..='9') {
-      advice = "divide with /, or put the comment on its own line"
-      fail input.error_at(line_start + terms.size, advice)
-    }
-
-    line_start += line.size + 1
-  }
+  offset = comments.find_division(input.rest) else return
+  fail input.error_at(input.offset() + offset, "divide with /, or put the comment on its own line")
 }
 
 fn read_new_name(edit input: Scanner, taken: Map<Text, Meaning>) -> Text {
