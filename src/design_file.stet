@@ -6,6 +6,7 @@ import ./design { Design, Direction, Scale, SystemSetting, SystemThemes, Width, 
 import ./formula { Definitions }
 import ./rgb { Rgb }
 import ./scale { Tone }
+import ./words { Word, in_statement }
 
 // `position` is none if the mistake is something that the whole file lacks.
 pub data Mistake { position: scan.Position? = none, message: Text }
@@ -92,7 +93,7 @@ fn Draft.read_lines(edit self, lines: [Str]) -> Mistake? {
 }
 
 fn Draft.read_statement(edit self, edit input: Scanner) {
-  keyword = read_word(edit input)
+  keyword = words.read(edit input, in_statement)
   match keyword.text {
     "shades" => {
       if @tones is not none or not @declared.scales.is_empty() {
@@ -161,7 +162,7 @@ fn Draft.read_role(edit self, edit input: Scanner) {
 
 // One of: brand, brand 40, pin brand, pin brand 40, pin #ffffff
 fn Draft.read_request(self, edit input: Scanner) -> Request {
-  is_pinned = input.eat_keyword("pin", word_characters)
+  is_pinned = input.eat_keyword("pin", in_statement)
   if input.skip_to_token() == '#' {
     if not is_pinned { fail input.error("write pin before an exact color") }
     return :pin_exact(read_hex(edit input))
@@ -195,7 +196,7 @@ fn Draft.read_gap(edit self, edit input: Scanner) {
 // system light, dark: night, contrast: bold, dark-contrast: bold-night
 fn Draft.read_system(edit self, edit input: Scanner) {
   var ahead = copy input
-  first = read_word(edit ahead)
+  first = words.read(edit ahead, in_statement)
   if first.text.is_empty() or ahead.eat_token(":") {
     fail first.error(input, "expected the usual theme, which comes first")
   }
@@ -203,7 +204,7 @@ fn Draft.read_system(edit self, edit input: Scanner) {
   usual = @read_theme(edit input)
   var by_setting = Map<SystemSetting, Text>()
   while input.eat_token(",") {
-    label = read_word(edit input)
+    label = words.read(edit input, in_statement)
     setting = SystemSetting.all.first_where(known => known.word == label.text)
       else fail label.error(input, "expected dark, contrast or dark-contrast")
     if by_setting.has(setting) { fail label.error(input, "{label.text} already has a theme") }
@@ -229,7 +230,7 @@ fn Draft.read_sides(
   keyword: Str,
 ) -> (List<Text>, List<Text>) {
   lefts = read_list(edit input, read_name)
-  if not input.eat_keyword(keyword, word_characters) { fail input.error("expected {keyword}") }
+  if not input.eat_keyword(keyword, in_statement) { fail input.error("expected {keyword}") }
   rights = read_list(edit input, read_name)
 
   for left in lefts {
@@ -247,7 +248,7 @@ fn Draft.read_sides(
 
 // Says whether the word at `start` touches a comma that's directly between two digits.
 fn is_beside_decimal_comma(text: Str, start: Size) -> Bool {
-  [start - 1, text.skip(start, word_characters)].any(at => {
+  [start - 1, text.skip(start, in_statement)].any(at => {
     text.bytes.slice(at - 1, at + 2) is some(['0'..='9', ',', '0'..='9'])
   })
 }
@@ -263,7 +264,7 @@ fn Draft.read_for_each_theme<T: Copy + Owned>(
   var usual: T? = none, exceptions = Map<Text, T>()
   loop {
     var ahead = copy input
-    label = read_word(edit ahead)
+    label = words.read(edit ahead, in_statement)
     if ahead.eat_token(":") {
       if not @declared.themes.has(label.text) { fail label.unknown(input, "theme") }
       if exceptions.has(label.text) { fail label.error(input, "{label.text} already has a value") }
@@ -303,32 +304,8 @@ fn Draft.finish(take self) -> Design {
   @declared.design(supplied)
 }
 
-// A name, a number or a color, with its offset for error messages.
-type Word { text: Text, start: Size }
-
-// This is wider than any word may be, so that a misspelled one is reported whole.
-const word_characters = ascii_set_where(c => c.is_letter() or c.is_digit() or "#._-".has(c))
-
-fn read_word(edit input: Scanner) -> Word {
-  _ = input.skip_to_token()
-  start = input.offset()
-  Word { text: input.eat_word(word_characters), start }
-}
-
-fn Word.error(self, input: Scanner, message: Str) -> scan.ParseError {
-  input.error_at(@start, message)
-}
-
-fn Word.taken(self, input: Scanner) -> scan.ParseError {
-  @error(input, "the name {@text} is taken")
-}
-
-fn Word.unknown(self, input: Scanner, kind: Str) -> scan.ParseError {
-  @error(input, "no {kind} named {@text} is declared above")
-}
-
 fn read_name(edit input: Scanner) -> Word {
-  word = read_word(edit input)
+  word = words.read(edit input, in_statement)
   if not is_name(word.text) {
     fail word.error(input, "expected a lower-case name such as button-label")
   }
@@ -337,33 +314,33 @@ fn read_name(edit input: Scanner) -> Word {
 }
 
 fn read_hex(edit input: Scanner) -> Rgb {
-  word = read_word(edit input)
+  word = words.read(edit input, in_statement)
   rgb.parse(word.text) else fail word.error(input, "expected a color such as #2457d6")
 }
 
 fn read_tone(edit input: Scanner) -> Tone {
-  word = read_word(edit input)
+  word = words.read(edit input, in_statement)
   if word.text.parse_digits(10) is some(number) and Tone.of(number) is some(tone) { return tone }
   fail word.error(input, "expected a tone from 0 to 100")
 }
 
 fn read_contrast(edit input: Scanner) -> F64 {
-  word = read_word(edit input)
+  word = words.read(edit input, in_statement)
   formula.parse_number(word.text) else fail word.error(input, "expected a contrast such as 4.5")
 }
 
 // One of: 5 darker, 5 lighter, 5 apart, none
 fn read_spacing(edit input: Scanner) -> Spacing {
-  if input.eat_keyword("none", word_characters) { return :free }
+  if input.eat_keyword("none", in_statement) { return :free }
   width = read_width(edit input)
-  word = read_word(edit input)
+  word = words.read(edit input, in_statement)
   direction =
     Direction.from_name(word.text) else fail word.error(input, "expected darker, lighter or apart")
   :at_least(width, direction)
 }
 
 fn read_width(edit input: Scanner) -> Width {
-  word = read_word(edit input)
+  word = words.read(edit input, in_statement)
   if word.text.parse_digits(10) is some(number)
       and Width.of(number) is some(width)
       and not is_beside_decimal_comma(input.text, word.start) {

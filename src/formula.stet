@@ -7,13 +7,13 @@ part formula_meaning
 import scan { Scanner }
 import ./comments
 import ./rgb { Rgb }
+import ./words { in_formula }
 
 // The channels of the two colors, from 0 to 255. They're the first values of every formula.
 const inputs: List<Text> = ["fg.r", "fg.g", "fg.b", "bg.r", "bg.g", "bg.b"]
 
 const keywords: List<Text> = ["if", "then", "else"]
 const letters = ascii_set_where(c => c is 'a'..='z' | 'A'..='Z' | '_')
-const word_characters = ascii_set_where(c => letters.has(c) or c is '0'..='9' | '.')
 
 table Operation | symbol: Str | operands: Int {
   add           | "+"         | 2
@@ -101,15 +101,13 @@ fn refuse_double_slash(input: Scanner) {
 }
 
 fn read_new_name(edit input: Scanner, taken: Map<Text, Meaning>) -> Text {
-  (name, start) = read_word(edit input)
+  word = words.read(edit input, in_formula)
+  name = word.text
   if name.is_empty() or not letters.has(name[0]) or name.has('.') {
-    fail input.error_at(start, "expected a name")
+    fail word.error(input, "expected a name")
   }
 
-  if taken.has(name) or keywords.has(name) {
-    fail input.error_at(start, "the name {name} is taken")
-  }
-
+  if taken.has(name) or keywords.has(name) { fail word.taken(input) }
   name
 }
 
@@ -221,7 +219,7 @@ type Compiler { names: Map<Text, Meaning>, steps: List<Step> = [] }
 fn Compiler.expression(edit self, edit input: Scanner) {
   max_depth 500
 
-  if not input.eat_keyword("if", word_characters) { return @sum(edit input) }
+  if not input.eat_keyword("if", in_formula) { return @sum(edit input) }
 
   @sum(edit input)
   comparison = read_operator(edit input, [:at_most, :at_least, :below, :above])
@@ -229,7 +227,7 @@ fn Compiler.expression(edit self, edit input: Scanner) {
   @sum(edit input)
   @steps.push(:apply(comparison))
   for keyword in ["then", "else"] {
-    if not input.eat_keyword(keyword, word_characters) { fail input.error("expected {keyword}") }
+    if not input.eat_keyword(keyword, in_formula) { fail input.error("expected {keyword}") }
     @expression(edit input)
   }
 
@@ -274,20 +272,21 @@ fn Compiler.operand(edit self, edit input: Scanner) {
     return input.expect_token(")")
   }
 
-  (word, start) = read_word(edit input)
-  if word.is_empty() or keywords.has(word) {
-    fail input.error_at(start, "expected a number, a name or (")
+  word = words.read(edit input, in_formula)
+  text = word.text
+  if text.is_empty() or keywords.has(text) {
+    fail word.error(input, "expected a number, a name or (")
   }
 
-  if not letters.has(word[0]) {
-    number = parse_number(word) else fail input.error_at(start, "{word} isn't a number")
+  if not letters.has(text[0]) {
+    number = parse_number(text) else fail word.error(input, "{text} isn't a number")
     return @steps.push(:number(number))
   }
 
-  meaning = @names.get(word) else fail input.error_at(start, "{word} isn't defined above")
+  meaning = @names.get(text) else fail word.error(input, "{text} isn't defined above")
   wanted = meaning.argument_count
   if @arguments(edit input) != wanted {
-    fail input.error_at(start, "{word} takes {wanted.with_noun("argument", "arguments")}")
+    fail word.error(input, "{text} takes {wanted.with_noun("argument", "arguments")}")
   }
 
   @steps.push(meaning.step)
@@ -313,13 +312,6 @@ fn read_operator(edit input: Scanner, choices: [Operation]) -> Operation? {
   }
 
   none
-}
-
-// Returns the next name or number, and where it starts.
-fn read_word(edit input: Scanner) -> (Text, Size) {
-  _ = input.skip_to_token()
-  start = input.offset()
-  (input.eat_word(word_characters), start)
 }
 
 // Reads a plain decimal number, such as 4.5.
