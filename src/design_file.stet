@@ -179,8 +179,8 @@ fn Draft.read_request(self, edit input: Scanner) -> Request {
 fn Draft.read_pair(edit self, edit input: Scanner) {
   (foregrounds, backgrounds) = @read_sides(edit input, "sit", "on")
   needs = @read_for_each_theme(edit input, read_contrast) catch e {
-    if not is_beside_decimal_comma(input.text, e.offset) { fail e }
-    fail input.error_at(e.offset, "write the contrast with a decimal point, not a comma")
+    advice = "write the contrast with a decimal point, not a comma"
+    fail decimal_comma_at(input, e.offset, advice) else e
   }
 
   @declared.pairs.push(Pair { foregrounds, backgrounds, needs })
@@ -244,13 +244,6 @@ fn Draft.read_sides(
   }
 
   (lefts.map(word => word.text), rights.map(word => word.text))
-}
-
-// Says whether the word at `start` touches a comma that's directly between two digits.
-fn is_beside_decimal_comma(text: Str, start: Size) -> Bool {
-  [start - 1, text.skip(start, in_statement)].any(at => {
-    text.bytes.slice(at - 1, at + 2) is some(['0'..='9', ',', '0'..='9'])
-  })
 }
 
 // Reads `= usual, theme: exception, …`, which has to give every theme a value. The usual value can
@@ -332,22 +325,32 @@ fn read_contrast(edit input: Scanner) -> F64 {
 // One of: 5 darker, 5 lighter, 5 apart, none
 fn read_spacing(edit input: Scanner) -> Spacing {
   if input.eat_keyword("none", in_statement) { return :free }
-  width = read_width(edit input)
-  word = words.read(edit input, in_statement)
-  direction =
-    Direction.from_name(word.text) else fail word.error(input, "expected darker, lighter or apart")
+
+  advice = "expected a whole number from 1 to 100, or none"
+  number = words.read(edit input, in_statement)
+  width = parse_width(number.text) else fail number.error(input, advice)
+  direction = read_direction(edit input) catch e {
+    fail decimal_comma_at(input, number.start, advice) else e
+  }
+
   :at_least(width, direction)
 }
 
-fn read_width(edit input: Scanner) -> Width {
-  word = words.read(edit input, in_statement)
-  if word.text.parse_digits(10) is some(number)
-      and Width.of(number) is some(width)
-      and not is_beside_decimal_comma(input.text, word.start) {
-    return width
-  }
+fn parse_width(text: Str) -> Width? { Width.of(try text.parse_digits(10)) }
 
-  fail word.error(input, "expected a whole number from 1 to 100, or none")
+fn read_direction(edit input: Scanner) -> Direction {
+  word = words.read(edit input, in_statement)
+  Direction.from_name(word.text) else fail word.error(input, "expected darker, lighter or apart")
+}
+
+// A comma always ends a value, so a decimal comma shows up as some other mistake, whose message
+// would mislead. This returns a better one if the word at `start` touches a comma between digits.
+fn decimal_comma_at(input: Scanner, start: Size, advice: Str) -> scan.ParseError? {
+  touches_comma = [start - 1, input.text.skip(start, in_statement)].any(at => {
+    input.text.bytes.slice(at - 1, at + 2) is some(['0'..='9', ',', '0'..='9'])
+  })
+
+  if touches_comma { input.error_at(start, advice) } else { none }
 }
 
 // Reads one or more items with commas between them.
