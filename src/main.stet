@@ -14,13 +14,13 @@ const exit_bad_design: u8 = 2
 const exit_not_written: u8 = 3
 
 // Makes color themes in which every pairing of roles has the contrast that it needs.
-data Options {
+data CommandLine {
   design: cli.File,  // the colors, formula, themes, roles and pairings
   folder: cli.File,  // where to put the folder color-themes, which each run replaces
   effort: Size = theme.usual_effort,  // how many times a search may go back on a choice
 }
 
-Options is cli.Cli {
+CommandLine is cli.Cli {
   design as "DESIGN", folder as "FOLDER", effort as "--effort N"
 }
 
@@ -46,7 +46,7 @@ claim before outputs.files_for(_, verdicts, _) {
 
 // The search is given the effort that was asked for.
 claim before theme.make(_, effort) {
-  any cli.read<Options>(_, _, _, _, _) returned options { effort == options.effort }
+  any cli.read<CommandLine>(_, _, _, _, _) returned asked { effort == asked.effort }
 }
 
 claim never uses files except [files.read, output_folder.replace_in]
@@ -61,18 +61,18 @@ claim before output_folder.replace_in(_, _) {
 claim before io.with_stdout(_) { output_folder.replace_in returned _ }
 
 fn main() -> u8 {
-  options = cli.read<Options>("rolecolors") catch e { return cli.report(e) }
-  text = io.read_text(options.design.path()) catch e { return complain(exit_bad_design, "{e}") }
+  asked = cli.read<CommandLine>("rolecolors") catch e { return cli.report(e) }
+  text = io.read_text(asked.design.path()) catch e { return complain(exit_bad_design, "{e}") }
   given = design_file.parse(text) catch e {
     place = if e.position is some(at) { "line {at.line}, column {at.column}: " } else { "" }
     return complain(exit_bad_design, "{place}{e.message}")
   }
 
-  verdicts = given.briefs.map(brief => theme.make(brief, options.effort))
+  verdicts = given.briefs.map(brief => theme.make(brief, asked.effort))
   report_withheld(verdicts)
   planned = cascade.plan(given.system, verdicts)
   files = outputs.files_for(given.scales, verdicts, planned)
-  output_folder.replace_in(options.folder.path(), files) catch e {
+  output_folder.replace_in(asked.folder.path(), files) catch e {
     return complain(exit_not_written, match e {
       output_folder.ForeignFile(foreign) =>
         "nothing was written, since it would destroy {foreign.path}: move that file first"

@@ -1,5 +1,5 @@
 // The choice of shades with the colors taken out: each role has numbered options, and each rule
-// says which options of two roles go together.
+// says which options of two roles go together. A list with one option for each role is `picks`.
 
 // A scale has at most one shade for each of the 101 tones.
 pub const max_options = 101
@@ -10,16 +10,16 @@ pub type Costs = List<Int> where 1 <= it.size <= max_options and it.is_sorted()
 pub type Rule {
   pub readonly first: Size,
   pub readonly second: Size,
-  pub readonly forward: List<Options>,   // for each option of `first`, those of `second` that fit
-  pub readonly backward: List<Options>,  // and the other way around
+  pub readonly forward: List<OptionSet>,   // for each option of `first`, those of `second` that fit
+  pub readonly backward: List<OptionSet>,  // and the other way around
 }
 
 // Returns a rule that doesn't allow anything yet.
 pub fn Rule.new(costs: [Costs], first: Size, second: Size) -> Rule {
   require first != second
 
-  forward = List.filled(costs[first].size, Options {})
-  backward = List.filled(costs[second].size, Options {})
+  forward = List.filled(costs[first].size, OptionSet {})
+  backward = List.filled(costs[second].size, OptionSet {})
   Rule { first, second, forward, backward }
 }
 
@@ -27,7 +27,7 @@ pub spec fn Rule.allows(self, i: Int, j: Int) -> Bool {
   fit(@forward, i, j) and fit(@backward, j, i)
 }
 
-pub spec fn fit(side: [Options], own: Int, other: Int) -> Bool {
+pub spec fn fit(side: [OptionSet], own: Int, other: Int) -> Bool {
   0 <= own < side.size and side[own].holds(other)
 }
 
@@ -58,47 +58,47 @@ pub fn Rule.allow(edit self, i: Int, j: Int) {
 }
 
 // A set of one role's options. The search copies many of these, so they don't allocate.
-pub type Options { low: u64 = 0, high: u64 = 0 }
+pub type OptionSet { low: u64 = 0, high: u64 = 0 }
 
-pub spec fn Options.holds(self, option: Int) -> Bool {
+pub spec fn OptionSet.holds(self, option: Int) -> Bool {
   opaque
 
   if option < 0 or option >= 128 { return false }
   if option < 64 { ((@low >> option) & 1) == 1 } else { ((@high >> (option - 64)) & 1) == 1 }
 }
 
-pub fn Options.all(count: Int) -> Options {
+pub fn OptionSet.all(count: Int) -> OptionSet {
   require 0 <= count <= max_options
   claim every option: Int { result.holds(option) == (0 <= option < count) }
 
-  if count < 64 { return Options { low: (1 << count) - 1 } }
-  Options { low: u64.max_value(), high: (1 << (count - 64)) - 1 }
+  if count < 64 { return OptionSet { low: (1 << count) - 1 } }
+  OptionSet { low: u64.max_value(), high: (1 << (count - 64)) - 1 }
 }
 
-pub fn Options.empty() -> Options { Options {} }
+pub fn OptionSet.empty() -> OptionSet { OptionSet {} }
 
-pub fn Options.only(option: Int) -> Options {
+pub fn OptionSet.only(option: Int) -> OptionSet {
   require 0 <= option < max_options
   claim every other: Int { result.holds(other) == (other == option) }
 
-  if option < 64 { Options { low: 1 << option } } else { Options { high: 1 << (option - 64) } }
+  if option < 64 { OptionSet { low: 1 << option } } else { OptionSet { high: 1 << (option - 64) } }
 }
 
-pub fn Options.add(edit self, option: Int) {
+pub fn OptionSet.add(edit self, option: Int) {
   claim every other: Int {
     @holds(other) == (other == option or (old self).holds(other))
   }
 
-  self = @union(Options.only(option))
+  self = @union(OptionSet.only(option))
 }
 
-pub fn Options.has(self, option: Int) -> Bool {
+pub fn OptionSet.has(self, option: Int) -> Bool {
   claim result == @holds(option)
 
-  @has_all(Options.only(option))
+  @has_all(OptionSet.only(option))
 }
 
-pub fn Options.is_empty(self) -> Bool {
+pub fn OptionSet.is_empty(self) -> Bool {
   claim if result {
     every option: Int { not @holds(option) }
   }
@@ -106,26 +106,26 @@ pub fn Options.is_empty(self) -> Bool {
   @low == 0 and @high == 0
 }
 
-pub fn Options.has_all(self, other: Options) -> Bool { @intersection(other) == other }
-pub fn Options.count(self) -> Int { @low.count_ones() + @high.count_ones() }
+pub fn OptionSet.has_all(self, other: OptionSet) -> Bool { @intersection(other) == other }
+pub fn OptionSet.count(self) -> Int { @low.count_ones() + @high.count_ones() }
 
-pub fn Options.union(self, other: Options) -> Options {
+pub fn OptionSet.union(self, other: OptionSet) -> OptionSet {
   claim every option: Int {
     result.holds(option) == (@holds(option) or other.holds(option))
   }
 
-  Options { low: @low | other.low, high: @high | other.high }
+  OptionSet { low: @low | other.low, high: @high | other.high }
 }
 
-pub fn Options.intersection(self, other: Options) -> Options {
+pub fn OptionSet.intersection(self, other: OptionSet) -> OptionSet {
   claim every option: Int {
     result.holds(option) == (@holds(option) and other.holds(option))
   }
 
-  Options { low: @low & other.low, high: @high & other.high }
+  OptionSet { low: @low & other.low, high: @high & other.high }
 }
 
-pub fn Options.cheapest(self) -> Int? {
+pub fn OptionSet.cheapest(self) -> Int? {
   claim if result is some(least) { @holds(least) }
   claim every option: Int {
     if @holds(option) { result is some(least) and least <= option }
@@ -136,7 +136,7 @@ pub fn Options.cheapest(self) -> Int? {
 }
 
 // A loop visits the options from the cheapest on.
-pub Options is Iterator {
+pub OptionSet is Iterator {
   fn next(edit self) -> Int? {
     claim every option: Int {
       (old self).holds(option) == (result == option or @holds(option))
@@ -152,12 +152,12 @@ pub Options is Iterator {
   }
 }
 
-pub Options is Equal
+pub OptionSet is Equal
 
 type SomeOption = Int where 0 <= it < max_options
 
-test "Options agree with a Set" (left: List<SomeOption>, right: List<SomeOption>) {
-  var a = Options.empty(), b = Options.empty()
+test "an OptionSet agrees with a Set" (left: List<SomeOption>, right: List<SomeOption>) {
+  var a = OptionSet.empty(), b = OptionSet.empty()
   for option in left { a.add(option) }
   for option in right { b.add(option) }
 

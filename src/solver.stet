@@ -11,12 +11,12 @@
 //
 // In general the puzzle is as hard as coloring a graph, so `effort` limits how many times the
 // search may go back on a choice.
-import ./puzzle { Costs, Options, Rule, fit, is_answer }
+import ./puzzle { Costs, OptionSet, Rule, fit, is_answer }
 
 pub type Outcome =
-  | found(List<Int>)  // an option for each role
+  | found(picks: List<Int>)
   | impossible
-  | undecided(List<Int>)  // the effort ran out, on these roles
+  | undecided(roles: List<Int>)  // the effort ran out on these
 
 // Returns the first answer that the search comes to.
 pub fn any_answer(costs: [Costs], rules: [Rule], effort: Size) -> Outcome {
@@ -34,7 +34,7 @@ pub fn any_answer(costs: [Costs], rules: [Rule], effort: Size) -> Outcome {
   }
 
   var search = Search.new(costs, rules, :any, effort)
-  if search.run(Int.max_value()) is some(answer) { return :found(answer.options()) }
+  if search.run(Int.max_value()) is some(answer) { return :found(answer.picks()) }
   if not search.was_cut_short() { return :impossible }
 
   // The effort may have gone on roles that can work, before the search came to one that can't.
@@ -51,38 +51,39 @@ pub spec fn are_cheapest(picks: [Int]) -> Bool {
 }
 
 // If the effort ran out, a cheaper answer may exist, but not one that differs in just one role.
-pub data Improved { options: List<Int>, is_cheapest: Bool }
+pub data Improved { picks: List<Int>, is_cheapest: Bool }
 
 // Looks for the cheapest answer, given one that meets the rules.
 pub fn improve(costs: [Costs], rules: [Rule], known: [Int], effort: Size) -> Improved {
   var search = Search.new(costs, rules, :cheapest, effort), known_cost = 0
   for role, option in known { known_cost += costs[role][option] }
-  var options = if search.run(known_cost) is some(answer) { answer.options() } else { copy known }
-  if search.was_cut_short() { search.polish(edit options) }
-  Improved { options, is_cheapest: not search.was_cut_short() }
+  var picks = if search.run(known_cost) is some(answer) { answer.picks() } else { copy known }
+  if search.was_cut_short() { search.polish(edit picks) }
+  Improved { picks, is_cheapest: not search.was_cut_short() }
 }
 
-// Options for some of the roles.
-type Answer { picks: List<(Int, Int)> = [], cost: Int = 0 }
+// Some of the roles, each with its option.
+type Answer { choices: List<(Int, Int)> = [], cost: Int = 0 }
 
-fn Answer.options(self) -> List<Int> { @picks.sorted().map(((_, option)) => option) }
+// This is for an answer that has every role.
+fn Answer.picks(self) -> List<Int> { @choices.sorted().map(((_, option)) => option) }
 
 // One role's side of a rule.
 type Link {
   other: Size,
-  fits: [Options],       // for each of this role's options, those of the other role that fit
-  fitted_by: [Options],  // and the other way around
+  fits: [OptionSet],       // for each of this role's options, those of the other role that fit
+  fitted_by: [OptionSet],  // and the other way around
 }
 
 // Returns the other role's options that fit at least one of these.
-fn Link.fitting_any(self, options: Options) -> Options {
+fn Link.fitting_any(self, options: OptionSet) -> OptionSet {
   claim every own: Int {
     every other: Int {
       if options.holds(own) and fit(@fits, own, other) { result.holds(other) }
     }
   }
 
-  var fitting = Options.empty()
+  var fitting = OptionSet.empty()
   for option in copy options {
     invariant every own: Int {
       every other: Int {
@@ -104,16 +105,16 @@ type Search {
   goal: Goal,
   costs: [Costs],
   links: List<List<Link>>,
-  open: List<Options>,               // what's left for each role
-  trail: List<(Int, Options)> = [],  // what `open` held before each change, to undo it
-  dead_ends: List<Int>,              // how often each role has been left with no workable option
+  open: List<OptionSet>,               // what's left for each role
+  trail: List<(Int, OptionSet)> = [],  // what `open` held before each change, to undo it
+  dead_ends: List<Int>,                // how often each role has been left with no workable option
   effort_left: Size,
   unfinished: Set<Int> = Set(),  // the roles of the groups that the effort didn't last for
 }
 
 // The proof that no answer is missed follows any one answer through the search. This says that the
 // picks are an answer, and that none of them has been struck out.
-spec fn is_live(picks: [Int], links: [List<Link>], open: [Options]) -> Bool {
+spec fn is_live(picks: [Int], links: [List<Link>], open: [OptionSet]) -> Bool {
   fits_links(picks, links) and is_open(picks, open)
 }
 
@@ -125,12 +126,12 @@ spec fn fits_links(picks: [Int], links: [List<Link>]) -> Bool {
   }
 }
 
-spec fn is_open(picks: [Int], open: [Options]) -> Bool {
+spec fn is_open(picks: [Int], open: [OptionSet]) -> Bool {
   picks.size == open.size and every role, options in open { options.holds(picks[role]) }
 }
 
 // Returns what `open` was when the trail had `mark` entries.
-spec fn undone(open: [Options], trail: [(Int, Options)], mark: Int) -> [Options] {
+spec fn undone(open: [OptionSet], trail: [(Int, OptionSet)], mark: Int) -> [OptionSet] {
   if trail.size <= max(mark, 0) { return open }
   (role, options) = trail[trail.size - 1]
   earlier = if 0 <= role < open.size { open.with_item_at(role, options) } else { open }
@@ -168,7 +169,7 @@ fn Search.new(costs: [Costs], rules: [Rule], goal: Goal, effort: Size) -> Search
     })
   }
 
-  open = costs.map(row => Options.all(row.size))
+  open = costs.map(row => OptionSet.all(row.size))
   Search { goal, costs, links, open, dead_ends: List.filled(costs.size, 0), effort_left: effort }
 }
 
@@ -196,7 +197,7 @@ fn Search.solve(edit self, roles: [Int], limit: Int) -> Answer? {
     if @is_too_dear(answer.cost + still_to_pay, limit) { return none }
     still_to_pay -= bounds[at]
     part = try @solve_group(group, limit - answer.cost - still_to_pay)
-    answer.picks.extend(part.picks)
+    answer.choices.extend(part.choices)
     answer.cost += part.cost
   }
 
@@ -215,8 +216,8 @@ fn Search.solve_group(edit self, group: [Int], limit: Int) -> Answer? {
   claim old @effort_to_give_up() - @effort_to_give_up() <= Search.spend_effort.calls.size
 
   if not group.any(role => @links[role].any(link => @clashes(role, link))) {
-    picks = group.map(role => (role, @favorite(role)))
-    return Answer { picks, cost: group.sum(role => @least_cost(role)) }
+    choices = group.map(role => (role, @favorite(role)))
+    return Answer { choices, cost: group.sum(role => @least_cost(role)) }
   }
 
   role = @hardest(group)
@@ -328,13 +329,13 @@ fn Search.cost_of_clash(self, role: Int, link: Link) -> Int {
 }
 
 // Moves one role at a time to a cheaper option that fits its neighbors, until none can move.
-fn Search.polish(self, edit options: List<Int>) {
+fn Search.polish(self, edit picks: List<Int>) {
   var has_moved = true
   while replace(edit has_moved, false) {
     for role, links in @links {
-      for option in 0..options[role] {
-        if links.all(link => link.fits[option].has(options[link.other])) {
-          options[role] = option
+      for option in 0..picks[role] {
+        if links.all(link => link.fits[option].has(picks[link.other])) {
+          picks[role] = option
           has_moved = true
           break
         }
@@ -419,7 +420,7 @@ fn Search.choose(edit self, role: Int, option: Int) -> Bool {
     }
   }
 
-  @narrow(role, Options.only(option))
+  @narrow(role, OptionSet.only(option))
   @propagate([role])
 }
 
@@ -465,7 +466,7 @@ fn Search.drop_needless(edit self, mark: Int) -> Bool {
 
     seen = @trail.size
     for role in neighbors {
-      var needed = Options.empty()
+      var needed = OptionSet.empty()
       for option in copy @open[role] {
         if not @is_needless(role, option) { needed.add(option) }
       }
@@ -484,7 +485,7 @@ fn Search.drop_needless(edit self, mark: Int) -> Bool {
 // Any answer with this one could then be improved, so it isn't in the cheapest.
 fn Search.is_needless(self, role: Int, option: Int) -> Bool {
   costs = @costs[role]
-  var rivals = Options.all(costs.partition_point(cost => cost < costs[option]))
+  var rivals = OptionSet.all(costs.partition_point(cost => cost < costs[option]))
   for link in @links[role] {
     for partner in link.fits[option].intersection(@open[link.other]) {
       rivals = rivals.intersection(link.fitted_by[partner])
@@ -495,7 +496,7 @@ fn Search.is_needless(self, role: Int, option: Int) -> Bool {
   not rivals.is_empty()
 }
 
-fn Search.narrow(edit self, role: Int, options: Options) {
+fn Search.narrow(edit self, role: Int, options: OptionSet) {
   claim @leads_back_to(old self)
   claim @open == (old @open).with_item_at(role, options)
 

@@ -107,7 +107,7 @@ fn closest_theme(brief: Brief, posed: Puzzle, picks: [Int], effort: Size) -> The
   claim identical(result.brief, brief)
 
   improved = solver.improve(posed.costs, posed.rules, picks, effort)
-  colors = checked_colors(brief, posed.demands, improved.options)
+  colors = checked_colors(brief, posed.demands, improved.picks)
   Theme { brief, colors, is_closest: improved.is_cheapest }
 }
 
