@@ -1,5 +1,5 @@
 // Finds an answer to as much of a puzzle as it can, and what stands in the way of the rest.
-import ./puzzle { Costs, Rule, is_answer, is_choice }
+import ./puzzle { Costs, Rule, are_cheapest, is_answer, is_choice }
 import ./solver
 
 // Says that no choice of options meets all the rules at these positions.
@@ -41,9 +41,7 @@ pub fn solve_or_explain(costs: [Costs], rules: [Rule], effort: Size) -> Attempt 
   claim every at, rule in rules { result.found.accounts_for(at, rule) }
   claim result.found.undecided.is_empty() or solver.Search.spend_effort.calls.size > effort
   claim every picks: List<Int> {
-    if is_answer(picks, costs, rules) and solver.are_cheapest(picks) {
-      result.found.are_all_clear()
-    }
+    if is_answer(picks, costs, rules) and are_cheapest(picks) { result.found.are_all_clear() }
   }
 
   // A rule that nothing can meet is a conflict by itself, which takes no search to see.

@@ -40,6 +40,11 @@ pub spec fn is_choice(picks: [Int], costs: [Costs]) -> Bool {
   picks.size == costs.size and every role, pick in picks { 0 <= pick < costs[role].size }
 }
 
+// Says that each role has its cheapest option.
+pub spec fn are_cheapest(picks: [Int]) -> Bool {
+  every pick in picks { pick == 0 }
+}
+
 pub spec fn Rule.is_met_by(self, picks: [Int]) -> Bool {
   @first < picks.size and @second < picks.size and @allows(picks[@first], picks[@second])
 }

@@ -11,7 +11,9 @@
 //
 // In general the puzzle is as hard as coloring a graph, so `effort` limits how many times the
 // search may go back on a choice.
-import ./puzzle { Costs, OptionSet, Rule, fit, is_answer }
+part solver_proofs
+
+import ./puzzle { Costs, OptionSet, Rule, are_cheapest, fit, is_answer }
 
 pub type Outcome =
   | found(picks: List<Int>)
@@ -44,10 +46,6 @@ pub fn any_answer(costs: [Costs], rules: [Rule], effort: Size) -> Outcome {
   }
 
   :undecided(roles)
-}
-
-pub spec fn are_cheapest(picks: [Int]) -> Bool {
-  every pick in picks { pick == 0 }
 }
 
 // If the effort ran out, a cheaper answer may exist, but not one that differs in just one role.
@@ -110,39 +108,6 @@ type Search {
   dead_ends: List<Int>,                // how often each role has been left with no workable option
   effort_left: Size,
   unfinished: Set<Int> = Set(),  // the roles of the groups that the effort didn't last for
-}
-
-// The proof that no answer is missed follows any one answer through the search. This says that the
-// picks are an answer, and that none of them has been struck out.
-spec fn is_live(picks: [Int], links: [List<Link>], open: [OptionSet]) -> Bool {
-  fits_links(picks, links) and is_open(picks, open)
-}
-
-spec fn fits_links(picks: [Int], links: [List<Link>]) -> Bool {
-  picks.size == links.size and every role, own in links {
-    every link in own {
-      link.other < picks.size and fit(link.fits, picks[role], picks[link.other])
-    }
-  }
-}
-
-spec fn is_open(picks: [Int], open: [OptionSet]) -> Bool {
-  picks.size == open.size and every role, options in open { options.holds(picks[role]) }
-}
-
-// Returns what `open` was when the trail had `mark` entries.
-spec fn undone(open: [OptionSet], trail: [(Int, OptionSet)], mark: Int) -> [OptionSet] {
-  if trail.size <= max(mark, 0) { return open }
-  (role, options) = trail[trail.size - 1]
-  earlier = if 0 <= role < open.size { open.with_item_at(role, options) } else { open }
-  undone(earlier, trail[..trail.size - 1], mark)
-}
-
-// Says that whatever has changed since `earlier` can be undone.
-spec fn Search.leads_back_to(self, earlier: Search) -> Bool {
-  earlier.trail.is_prefix_of(@trail) and every mark in 0..=earlier.trail.size {
-    undone(@open, @trail, mark) == undone(earlier.open, earlier.trail, mark)
-  }
 }
 
 fn Search.new(costs: [Costs], rules: [Rule], goal: Goal, effort: Size) -> Search {
@@ -353,11 +318,6 @@ fn Search.spend_effort(edit self, group: [Int]) -> Bool {
 
   @effort_left -= 1
   true
-}
-
-// How many more calls of `spend_effort` it takes to cut the search short.
-spec fn Search.effort_to_give_up(self) -> Int {
-  if @was_cut_short() { 0 } else { @effort_left + 1 }
 }
 
 fn Search.was_cut_short(self) -> Bool { not @unfinished.is_empty() }

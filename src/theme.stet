@@ -4,7 +4,7 @@ part theme_meaning, theme_proofs
 import ./conflicts { Attempt }
 import ./design { Brief, Demand, Gap, Pairing, Wish }
 import ./formula { Formula }
-import ./puzzle { Costs, Rule, is_answer, is_choice }
+import ./puzzle { Costs, Rule, are_cheapest, is_answer, is_choice }
 import ./rgb { Rgb }
 import ./scale { tone_of }
 import ./solver
@@ -87,7 +87,7 @@ fn puzzle_for(brief: Brief) -> Puzzle {
   rules = rules_for(demands, brief.formula, options, costs)
   spec favorites = options.map(_ => 0)
   prove if needs_no_moves(brief) {
-    is_answer(favorites, costs, rules) and solver.are_cheapest(favorites)
+    is_answer(favorites, costs, rules) and are_cheapest(favorites)
   }
 
   prove every chosen: List<Int> {

@@ -28,9 +28,7 @@ spec fn is_on_roles_of(rule: Rule, demand: Demand) -> Bool {
 }
 
 spec fn Puzzle.is_answered_by_favorites(self) -> Bool {
-  any picks: List<Int> {
-    is_answer(picks, @costs, @rules) and solver.are_cheapest(picks)
-  }
+  any picks: List<Int> { is_answer(picks, @costs, @rules) and are_cheapest(picks) }
 }
 
 spec fn can_be_met(brief: Brief, demands: [Demand]) -> Bool {
