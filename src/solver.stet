@@ -224,43 +224,50 @@ fn Search.ranked_options(edit self, role: Int, group: [Int]) -> List<(Int, Int)>
     }
   }
 
-  mark = @trail.size
   var ranked = List<(Int, Int)>()
   for option in copy @open[role] {
-    invariant @open == old @open and @trail == old @trail
     invariant every picks: List<Int> {
       if is_live(picks, @links, @open) {
         _rest.holds(picks[role]) or any entry in ranked { entry.1 == picks[role] }
       }
     }
 
-    if @choose(role, option) { ranked.push((@lower_bound(group), option)) }
-    @undo(mark)
+    if @try_out(role, option, group) is some(bound) { ranked.push((bound, option)) }
   }
 
   ranked.sorted()
 }
 
-// Returns whether each of the role's options would leave some role with none.
+// Returns whether the role has no workable option.
 fn Search.is_stuck(edit self, role: Int) -> Bool {
   claim @open == old @open and @trail == old @trail
   claim every picks: List<Int> {
     if is_live(picks, @links, @open) { not result }
   }
 
-  mark = @trail.size
   for option in copy @open[role] {
-    invariant @open == old @open and @trail == old @trail
     invariant every picks: List<Int> {
       if is_live(picks, @links, @open) { _rest.holds(picks[role]) }
     }
 
-    is_workable = @choose(role, option)
-    @undo(mark)
-    if is_workable { return false }
+    if @try_out(role, option, []) is not none { return false }
   }
 
   true
+}
+
+// Makes a choice and takes it back. Returns a lower bound on what the group would cost with it, or
+// none if it isn't workable, since it leaves some role with no option.
+fn Search.try_out(edit self, role: Int, option: Int, group: [Int]) -> Int? {
+  claim @open == old @open and @trail == old @trail
+  claim every picks: List<Int> {
+    if is_live(picks, @links, @open) and picks[role] == option { result is not none }
+  }
+
+  mark = @trail.size
+  bound = if @choose(role, option) { @lower_bound(group) } else { none }
+  @undo(mark)
+  bound
 }
 
 // Each role costs at least as much as its favorite, and where two favorites clash, one has to give
