@@ -1,13 +1,15 @@
 // Picks one option for each role so that every rule is met, at the lowest cost.
 //
-// This is branch and bound. After each choice it strikes out the options that no longer fit a
-// neighbor, and splits the roles into groups that can't affect each other. It chooses for the role
-// with the most neighbors first, so a real design falls apart into small groups once its few
-// backgrounds are settled. But a role that has been left with no workable option goes before those,
-// or a few roles that can't agree would be tried again for every choice of unrelated backgrounds.
+// There are two searches, one for any answer and one for the cheapest, which is branch and bound.
+// After each choice, both strike out the options that no longer fit a neighbor, and split the roles
+// into groups that can't affect each other. They choose for the role with the most neighbors first,
+// so a real design falls apart into small groups once its few backgrounds are settled. But a role
+// that has been left with no workable option goes before those, or a few roles that can't agree
+// would be tried again for every choice of unrelated backgrounds.
 //
-// A search for the cheapest also strikes out each option that has no advantage over a cheaper one.
-// So once one surface has set how dark the texts must be, the others have little left to choose.
+// The search for the cheapest also strikes out each option that has no advantage over a cheaper
+// one. So once one surface has set how dark the texts must be, the others have little left to
+// choose.
 //
 // In general the puzzle is as hard as coloring a graph, so `effort` limits how many times the
 // search may go back on a choice.
@@ -35,8 +37,8 @@ pub fn any_answer(costs: [Costs], rules: [Rule], effort: Size) -> Outcome {
     if is_answer(picks, costs, rules) and are_cheapest(picks) { result is :found(_) }
   }
 
-  var search = Search.new(costs, rules, :any, effort)
-  if search.run(Int.max_value()) is some(answer) { return :found(answer.picks()) }
+  var search = Search.new(costs, rules, effort)
+  if search.find_any() is some(answer) { return :found(answer.picks()) }
   if not search.was_cut_short() { return :impossible }
 
   // The effort may have gone on roles that can work, before the search came to one that can't.
@@ -53,15 +55,20 @@ pub data Improved { picks: List<Int>, is_cheapest: Bool }
 
 // Looks for the cheapest answer, given one that meets the rules.
 pub fn improve(costs: [Costs], rules: [Rule], known: [Int], effort: Size) -> Improved {
-  var search = Search.new(costs, rules, :cheapest, effort), known_cost = 0
+  var search = Search.new(costs, rules, effort), known_cost = 0
   for role, option in known { known_cost += costs[role][option] }
-  var picks = if search.run(known_cost) is some(answer) { answer.picks() } else { copy known }
+  var picks = search.find_cheapest(known_cost)?.picks() else copy known
   if search.was_cut_short() { search.polish(edit picks) }
   Improved { picks, is_cheapest: not search.was_cut_short() }
 }
 
 // Some of the roles, each with its option.
 type Answer { choices: List<(Int, Int)> = [], cost: Int = 0 }
+
+fn Answer.include(edit self, part: Answer) {
+  @choices.extend(part.choices)
+  @cost += part.cost
+}
 
 // This is for an answer that has every role.
 fn Answer.picks(self) -> List<Int> { @choices.sorted().map(((_, option)) => option) }
@@ -97,10 +104,7 @@ fn Link.fitting_any(self, options: OptionSet) -> OptionSet {
   fitting
 }
 
-type Goal = any | cheapest
-
 type Search {
-  goal: Goal,
   costs: [Costs],
   links: List<List<Link>>,
   open: List<OptionSet>,               // what's left for each role
@@ -110,7 +114,7 @@ type Search {
   unfinished: Set<Int> = Set(),  // the roles of the groups that the effort didn't last for
 }
 
-fn Search.new(costs: [Costs], rules: [Rule], goal: Goal, effort: Size) -> Search {
+fn Search.new(costs: [Costs], rules: [Rule], effort: Size) -> Search {
   claim every picks: List<Int> {
     if is_answer(picks, costs, rules) { is_live(picks, result.links, result.open) }
   }
@@ -135,87 +139,127 @@ fn Search.new(costs: [Costs], rules: [Rule], goal: Goal, effort: Size) -> Search
   }
 
   open = costs.map(row => OptionSet.all(row.size))
-  Search { goal, costs, links, open, dead_ends: List.filled(costs.size, 0), effort_left: effort }
+  Search { costs, links, open, dead_ends: List.filled(costs.size, 0), effort_left: effort }
 }
 
-// This and the next two return an answer that costs less than `limit`.
-fn Search.run(edit self, limit: Int) -> Answer? {
-  roles = List.filled_by(@costs.size, role => role)
-  if @propagate(roles) { @solve(roles, limit) } else { none }
+fn Search.find_any(edit self) -> Answer? {
+  roles = @all_roles()
+  if @propagate(roles) { @any_for_roles(roles) } else { none }
 }
 
-fn Search.solve(edit self, roles: [Int], limit: Int) -> Answer? {
+fn Search.any_for_roles(edit self, roles: [Int]) -> Answer? {
   claim @open == old @open and @trail == old @trail
   claim if (old self).was_cut_short() { @was_cut_short() }
+  claim old @effort_to_give_up() - @effort_to_give_up() <= Search.spend_effort.calls.size
   claim every picks: List<Int> {
-    if @goal == :any and is_live(picks, @links, @open) {
+    if is_live(picks, @links, @open) {
       result is not none or (@was_cut_short() and not are_cheapest(picks))
     }
   }
 
+  var answer = Answer {}
+  for group in @groups(roles) { answer.include(try @any_for_group(group)) }
+  answer
+}
+
+fn Search.any_for_group(edit self, group: [Int]) -> Answer? {
+  claim @open == old @open and @trail == old @trail
+  claim if (old self).was_cut_short() { @was_cut_short() }
+  claim old @effort_to_give_up() - @effort_to_give_up() <= Search.spend_effort.calls.size
+  claim every picks: List<Int> {
+    if is_live(picks, @links, @open) {
+      result is not none or (@was_cut_short() and not are_cheapest(picks))
+    }
+  }
+
+  if @favorites_agree(group) { return @favorites(group) }
+
+  role = @hardest(group)
+  mark = @trail.size
+  ranked = @ranked_options(role, group)
+  for attempt, (_, option) in ranked {
+    invariant @open == old @open and @trail == old @trail
+    invariant if (old self).was_cut_short() { @was_cut_short() }
+    invariant old @effort_to_give_up() - @effort_to_give_up() <= Search.spend_effort.calls.size
+    invariant every picks: List<Int> {
+      if is_live(picks, @links, @open) and not @was_cut_short() {
+        every tried in ranked[..attempt] { tried.1 != picks[role] }
+      }
+    }
+
+    if attempt > 0 and not @spend_effort(group) { break }
+    answer = if @choose(role, option) { @any_for_roles(group) } else { none }
+    @undo(mark)
+    if answer is not none { return answer }
+  }
+
+  none
+}
+
+// Returns the cheapest answer that costs less than `limit`, as far as the effort lasts.
+fn Search.find_cheapest(edit self, limit: Int) -> Answer? {
+  roles = @all_roles()
+  if @propagate(roles) { @cheapest_for_roles(roles, limit) } else { none }
+}
+
+// Each group may cost what's left of `limit`, after the least that the later groups need.
+fn Search.cheapest_for_roles(edit self, roles: [Int], limit: Int) -> Answer? {
+  claim @open == old @open and @trail == old @trail
+  claim if (old self).was_cut_short() { @was_cut_short() }
   claim old @effort_to_give_up() - @effort_to_give_up() <= Search.spend_effort.calls.size
 
   groups = @groups(roles)
   bounds = groups.map(group => @lower_bound(group))
   var answer = Answer {}, still_to_pay = bounds.sum()
   for at, group in groups {
-    if @is_too_dear(answer.cost + still_to_pay, limit) { return none }
+    if answer.cost + still_to_pay >= limit { return none }
     still_to_pay -= bounds[at]
-    part = try @solve_group(group, limit - answer.cost - still_to_pay)
-    answer.choices.extend(part.choices)
-    answer.cost += part.cost
+    part = try @cheapest_for_group(group, limit - answer.cost - still_to_pay)
+    answer.include(part)
   }
 
   answer
 }
 
-fn Search.solve_group(edit self, group: [Int], limit: Int) -> Answer? {
+// An option is only tried if its bound beats the best answer so far, or `limit` if there's none.
+fn Search.cheapest_for_group(edit self, group: [Int], limit: Int) -> Answer? {
   claim @open == old @open and @trail == old @trail
   claim if (old self).was_cut_short() { @was_cut_short() }
-  claim every picks: List<Int> {
-    if @goal == :any and is_live(picks, @links, @open) {
-      result is not none or (@was_cut_short() and not are_cheapest(picks))
-    }
-  }
-
   claim old @effort_to_give_up() - @effort_to_give_up() <= Search.spend_effort.calls.size
 
-  if not group.any(role => @links[role].any(link => @clashes(role, link))) {
-    choices = group.map(role => (role, @favorite(role)))
-    return Answer { choices, cost: group.sum(role => @least_cost(role)) }
-  }
+  if @favorites_agree(group) { return @favorites(group) }
 
-  role = @hardest(group)
+  role = @hardest(group, counts_clashes: true)
   mark = @trail.size
   var best: Answer? = none
-  ranked = @ranked_options(role, group)
-  if ranked.is_empty() { @dead_ends[role] += 1 }
-  for attempt, (bound, option) in ranked {
+  for attempt, (bound, option) in @ranked_options(role, group) {
     invariant @open == old @open and @trail == old @trail
     invariant if (old self).was_cut_short() { @was_cut_short() }
     invariant old @effort_to_give_up() - @effort_to_give_up() <= Search.spend_effort.calls.size
-    invariant every picks: List<Int> {
-      if @goal == :any and is_live(picks, @links, @open) and not @was_cut_short() {
-        every tried in ranked[..attempt] { tried.1 != picks[role] }
-      }
-    }
 
     to_beat = best?.cost else limit
-    if @is_too_dear(bound, to_beat) or (attempt > 0 and not @spend_effort(group)) { break }
-    is_worth_solving = @choose(role, option) and (@goal == :any or @drop_needless(mark))
-    if is_worth_solving and @solve(group, to_beat) is some(answer) { best = answer }
+    if bound >= to_beat or (attempt > 0 and not @spend_effort(group)) { break }
+    is_worth_solving = @choose(role, option) and @drop_needless(mark)
+    if is_worth_solving and @cheapest_for_roles(group, to_beat) is some(answer) { best = answer }
     @undo(mark)
-    if @goal == :any and best is not none { break }
   }
 
   best
 }
 
-// Cost only rules something out in a search for the cheapest.
-fn Search.is_too_dear(self, cost: Int, limit: Int) -> Bool { @goal == :cheapest and cost >= limit }
+fn Search.all_roles(self) -> List<Int> { List.filled_by(@costs.size, role => role) }
+
+fn Search.favorites_agree(self, group: [Int]) -> Bool {
+  not group.any(role => @links[role].any(link => @clashes(role, link)))
+}
+
+fn Search.favorites(self, group: [Int]) -> Answer {
+  choices = group.map(role => (role, @favorite(role)))
+  Answer { choices, cost: group.sum(role => @least_cost(role)) }
+}
 
 // Returns the role's workable options, each with a lower bound on what the group would then cost.
-// The most promising is first.
+// The most promising is first. Having none counts as a dead end for the role.
 fn Search.ranked_options(edit self, role: Int, group: [Int]) -> List<(Int, Int)> {
   claim @open == old @open and @trail == old @trail
   claim every picks: List<Int> {
@@ -235,6 +279,7 @@ fn Search.ranked_options(edit self, role: Int, group: [Int]) -> List<(Int, Int)>
     if @try_out(role, option, group) is some(bound) { ranked.push((bound, option)) }
   }
 
+  if ranked.is_empty() { @dead_ends[role] += 1 }
   ranked.sorted()
 }
 
@@ -370,10 +415,10 @@ fn Search.groups(self, roles: [Int]) -> List<List<Int>> {
 
 // Returns the role with the most dead ends, then the most rules that can still break, and then the
 // fewest options. Where cost matters, the most clashes go second, since they decide who must move.
-fn Search.hardest(self, group: [Int]) -> Int {
+fn Search.hardest(self, group: [Int], counts_clashes: Bool = false) -> Int {
   group.max_by(role => {
     links = @links[role]
-    clashes = if @goal == :cheapest { links.count(link => @clashes(role, link)) } else { 0 }
+    clashes = if counts_clashes { links.count(link => @clashes(role, link)) } else { 0 }
     (@dead_ends[role], clashes, links.count(link => @can_break(role, link)), -@open[role].count())
   }) else panic("a group isn't empty")
 }

@@ -67,6 +67,6 @@ test "polishing gives each role the cheapest option that its neighbors leave it"
   sample = all_different(3, 5)
   rules = sample.rules()
   var picks: List<Int> = [2, 4, 3]
-  Search.new(sample.costs, rules, :cheapest, 0).polish(edit picks)
+  Search.new(sample.costs, rules, 0).polish(edit picks)
   expect picks == [0, 1, 2]
 }
