@@ -1,20 +1,34 @@
 #!/usr/bin/env python3
 """Runs the built program, reads every file back with parsers that aren't its own, and checks that
-the files agree, that pins are kept, that each pairing has its contrast, and that each gap is met."""
+the files agree, that pins are kept, that each pairing has its contrast, and that each gap is met.
+
+The tests are at the end. Each runs in an empty folder of its own, so their order doesn't matter."""
 import hashlib
 import json
 import os
 import random
 import re
 import subprocess
+import tempfile
 from pathlib import Path
 from xml.etree import ElementTree
 
 EXAMPLES = Path(__file__).resolve().parent.parent / "examples"
 OUT = Path("out/color-themes")
 
+# The `let` lines that give WCAG 2's contrast, for the designs that are generated here.
+WCAG_FORMULA = "\n".join(re.findall(r"^let .*", (EXAMPLES / "harbor.design").read_text(), re.M))
+
 # The limit in seconds for a run that should take one or two. It leaves room for a slow, busy machine.
 PATIENCE = 30
+
+# The preferred tones of twenty surfaces and forty texts, in a light theme.
+SURFACE_TONES = [100 - n % 5 * 5 for n in range(20)]
+TEXT_TONES = [20 + n % 5 * 10 for n in range(40)]
+
+
+def example(name):
+    return (EXAMPLES / f"{name}.design").read_text()
 
 
 def channels(color):
@@ -146,13 +160,16 @@ def check_system_sheet(text, themes, report):
     assert report.endswith(f"\nsystem.css: {len(themes[usual]):,} colors from {usual}{counts}\n")
 
 
-def check(design, formula, expected_themes, exit_code=0, seconds=None):
-    run = subprocess.run([os.environ["PROGRAM"], design, "out"], capture_output=True, text=True, timeout=seconds)
+def check(text, formula, expected_themes, exit_code=0, seconds=None):
+    """Runs a design and checks all that it writes. Returns each theme's colors, and the run."""
+    Path("team.design").write_text(text)
+    command = [os.environ["PROGRAM"], "team.design", "out"]
+    run = subprocess.run(command, capture_output=True, text=True, timeout=seconds)
     assert run.returncode == exit_code, run.stderr
+    assert os.listdir("out") == ["color-themes"]
     themes = read_themes()
     assert sorted(themes) == expected_themes, sorted(themes)
 
-    text = Path(design).read_text()
     pairs = re.findall(r"^pair (.*) on (.*) = ([\d.]+)(.*)", text, re.M)
     assert pairs
     samples = swatch_samples()
@@ -175,7 +192,7 @@ def check(design, formula, expected_themes, exit_code=0, seconds=None):
 def large_design():
     """Returns some 3,000 roles on six surfaces. In the theme `broken`, three of them conflict."""
     rng = random.Random(1)
-    lines = re.findall(r"^let .*", (EXAMPLES / "harbor.design").read_text(), re.M)
+    lines = [WCAG_FORMULA]
     lines += [f"color c{n} = #{rng.randrange(1 << 24):06x}" for n in range(10)]
     lines.append("themes light, dark, broken")
     surfaces = [f"surface-{n}" for n in range(6)]
@@ -210,7 +227,7 @@ def large_design_with_gaps():
 def tangled_design():
     """Returns roles that sit on each other at random, which the usual effort isn't enough for."""
     rng = random.Random(1)
-    lines = re.findall(r"^let .*", (EXAMPLES / "harbor.design").read_text(), re.M)
+    lines = [WCAG_FORMULA]
     lines += ["color gray = #777", "themes only"]
     lines += [f"role r{n} = gray {rng.randint(0, 100)}" for n in range(80)]
     lines += ["pair r{} on r{} = 2".format(*rng.sample(range(80), 2)) for _ in range(240)]
@@ -219,7 +236,7 @@ def tangled_design():
 
 def texts_on_surfaces(houses, surfaces, texts, needed):
     """Returns a design with every tone as a shade. A role is a house color's position and a tone in light."""
-    lines = re.findall(r"^let .*", (EXAMPLES / "harbor.design").read_text(), re.M)
+    lines = [WCAG_FORMULA]
     lines.append("shades " + ", ".join(map(str, range(101))))
     lines += [f"color c{n} = {house}" for n, house in enumerate(houses)]
     lines.append("themes light, dark")
@@ -255,8 +272,8 @@ def check_texts_on_surfaces(seed):
     surfaces = [(rng.randrange(len(houses)), rng.randint(75, 100)) for _ in range(rng.randint(10, 30))]
     texts = [(rng.randrange(len(houses)), rng.randint(10, 60)) for _ in range(rng.randint(10, 50))]
     needed = rng.choice([3, 4.5, 7])
-    Path("drawn.design").write_text(texts_on_surfaces(houses, surfaces, texts, needed))
-    themes, run = check("drawn.design", wcag, ["dark", "light"], seconds=PATIENCE)
+    design = texts_on_surfaces(houses, surfaces, texts, needed)
+    themes, run = check(design, wcag, ["dark", "light"], seconds=PATIENCE)
     assert "closer shades" not in run.stdout, seed
 
     night_surfaces, night_texts = ([(n, 100 - tone) for n, tone in roles] for roles in (surfaces, texts))
@@ -268,53 +285,104 @@ def check_texts_on_surfaces(seed):
         assert sum(distance**2 for distance in distances) == least, (seed, theme)
 
 
-# The two formulas above give the published values.
-assert round(wcag("#767676", "#ffffff"), 2) == 4.54
-assert (round(apca("#888888", "#ffffff"), 2), round(apca("#ffffff", "#888888"), 2)) == (63.06, 68.54)
+def check_large(design):
+    """Checks a form of the large design, and that only its three roles at fault are blamed."""
+    _, run = check(design, wcag, ["dark", "light"], exit_code=1)
+    needs = "text-7 on text-9 needs 7; text-8 on text-9 needs 7; text-7 on text-8 needs 7"
+    assert run.stderr == f"broken: withheld\n  these can't all be met: {needs}\n", run.stderr
 
-themes, _ = check(EXAMPLES / "harbor.design", wcag, ["dark", "high-contrast", "light"])
-assert all(colors["badge"] == "#ffcc00" for colors in themes.values())
-assert themes["high-contrast"]["page"] == "#ffffff"
 
-Path("large.design").write_text(large_design())
-complaint = check("large.design", wcag, ["dark", "light"], exit_code=1)[1].stderr
-assert complaint.startswith("broken: withheld") and "text-7" in complaint, complaint
-assert len(complaint) < 300, complaint
+def test_this_scripts_formulas_give_the_published_values():
+    assert round(wcag("#767676", "#ffffff"), 2) == 4.54
+    assert (round(apca("#888888", "#ffffff"), 2), round(apca("#ffffff", "#888888"), 2)) == (63.06, 68.54)
 
-statement = "system light, dark: dark, contrast: light, dark-contrast: broken"
-Path("system.design").write_text(f"{large_design()}\n{statement}")
-assert check("system.design", wcag, ["dark", "light"], exit_code=1)[1].stderr == complaint
 
-Path("gaps.design").write_text(large_design_with_gaps())
-assert check("gaps.design", wcag, ["dark", "light"], exit_code=1)[1].stderr == complaint
+def test_harbor_example_keeps_its_pins():
+    themes, _ = check(example("harbor"), wcag, ["dark", "high-contrast", "light"])
+    assert all(colors["badge"] == "#ffcc00" for colors in themes.values())
+    assert themes["high-contrast"]["page"] == "#ffffff"
 
-check(EXAMPLES / "product.design", wcag, ["dark", "high-contrast", "high-contrast-dark", "light"])
 
-Path("tangled.design").write_text(tangled_design())
-_, run = check("tangled.design", wcag, ["only"])
-assert "closer shades may exist" in run.stdout, run.stdout
+def test_product_example_has_all_four_themes():
+    check(example("product"), wcag, ["dark", "high-contrast", "high-contrast-dark", "light"])
 
-for seed in range(12):
-    check_texts_on_surfaces(seed)
 
-surfaces = [100 - n % 5 * 5 for n in range(20)]
-texts = [20 + n % 5 * 10 for n in range(40)]
-Path("plain.design").write_text(texts_on_surfaces(["#777777"], [(0, t) for t in surfaces], [(0, t) for t in texts], 4.5))
-themes, run = check("plain.design", wcag, ["dark", "light"], seconds=PATIENCE)
-assert "closer shades" not in run.stdout, run.stdout
-assert list(map(tone_of, themes["light"].values())) == [max(t, 93) for t in surfaces] + [min(t, 45) for t in texts]
-assert list(map(tone_of, themes["dark"].values())) == [min(100 - t, 9) for t in surfaces] + [max(100 - t, 54) for t in texts]
+def test_apca_example_meets_its_own_formula_and_keeps_its_pin():
+    themes, _ = check(example("apca"), apca, ["dark", "light"])
+    assert all(colors["button"] == "#7a3e9d" for colors in themes.values())
 
-houses = "#777777 #2457d6 #da1e28 #24a148 #f1c21b #009d9a #7a3e9d #ff7eb6 #64748b".split()
-spread = [[(n % 9, tone) for n, tone in enumerate(tones)] for tones in (surfaces, texts)]
-Path("nine.design").write_text(texts_on_surfaces(houses, *spread, 4.5))
-check("nine.design", wcag, ["dark", "light"], seconds=PATIENCE)
 
-themes, run = check(EXAMPLES / "apca.design", apca, ["dark", "light"])
-assert all(colors["button"] == "#7a3e9d" for colors in themes.values())
-assert os.listdir("out") == ["color-themes"]
+def test_large_design_blames_only_the_roles_at_fault():
+    check_large(large_design())
 
-# That design has no gaps or system statement, so its report and files are what the last build
-# before gaps gave.
-written = run.stdout.encode() + b"".join(path.read_bytes() for path in sorted(OUT.rglob("*")) if path.is_file())
-assert hashlib.sha256(written).hexdigest() == "c50bf02d3a9139529d153e61ba9e827f03d2737ea74277d219a23fe3e43c808c"
+
+def test_large_design_with_a_system_statement():
+    check_large(large_design() + "\nsystem light, dark: dark, contrast: light, dark-contrast: broken")
+
+
+def test_large_design_with_gaps():
+    check_large(large_design_with_gaps())
+
+
+def test_a_run_leaves_nothing_of_earlier_themes_roles_or_system_css():
+    check(example("harbor"), wcag, ["dark", "high-contrast", "light"])
+    check_large(large_design())
+    check(example("apca"), apca, ["dark", "light"])
+
+
+def test_tangled_design_is_written_with_a_warning():
+    _, run = check(tangled_design(), wcag, ["only"])
+    assert "closer shades may exist" in run.stdout, run.stdout
+
+
+def test_random_texts_on_surfaces_soon_have_their_closest_shades():
+    for seed in range(12):
+        check_texts_on_surfaces(seed)
+
+
+def test_forty_gray_texts_on_twenty_surfaces_stop_at_the_known_tones():
+    surfaces, texts = ([(0, tone) for tone in tones] for tones in (SURFACE_TONES, TEXT_TONES))
+    design = texts_on_surfaces(["#777777"], surfaces, texts, 4.5)
+    themes, run = check(design, wcag, ["dark", "light"], seconds=PATIENCE)
+    assert "closer shades" not in run.stdout, run.stdout
+
+    light = [max(tone, 93) for tone in SURFACE_TONES] + [min(tone, 45) for tone in TEXT_TONES]
+    dark = [min(100 - tone, 9) for tone in SURFACE_TONES] + [max(100 - tone, 54) for tone in TEXT_TONES]
+    assert list(map(tone_of, themes["light"].values())) == light
+    assert list(map(tone_of, themes["dark"].values())) == dark
+
+
+def test_forty_texts_on_twenty_surfaces_in_nine_colors_are_soon_done():
+    houses = "#777777 #2457d6 #da1e28 #24a148 #f1c21b #009d9a #7a3e9d #ff7eb6 #64748b".split()
+    surfaces, texts = ([(n % 9, tone) for n, tone in enumerate(tones)] for tones in (SURFACE_TONES, TEXT_TONES))
+    check(texts_on_surfaces(houses, surfaces, texts, 4.5), wcag, ["dark", "light"], seconds=PATIENCE)
+
+
+def test_apca_example_gives_the_same_bytes_as_ever():
+    """Pins the report and every file for a design with no gaps and no system statement, so that work on
+    a feature can't change what's written for those who don't use it.
+
+    The hash is of the report, and then of each file's contents in the order of their paths. If it fails,
+    run examples/apca.design with this build and with the last one that passed, and compare the two
+    reports, and the two folders by `diff -r`. If every difference is meant, put the new hash here, and
+    say in the commit what changed. Otherwise mend the program."""
+    _, run = check(example("apca"), apca, ["dark", "light"])
+    contents = [path.read_bytes() for path in sorted(OUT.rglob("*")) if path.is_file()]
+    found = hashlib.sha256(run.stdout.encode() + b"".join(contents)).hexdigest()
+    pinned = "c50bf02d3a9139529d153e61ba9e827f03d2737ea74277d219a23fe3e43c808c"
+    assert found == pinned, f"apca.design's report or files have changed, and now hash to {found}"
+
+
+def main():
+    start = os.getcwd()
+    for name, test in list(globals().items()):
+        if name.startswith("test_"):
+            print(name, flush=True)
+            with tempfile.TemporaryDirectory(dir=start) as folder:
+                os.chdir(folder)
+                test()
+                os.chdir(start)
+
+
+if __name__ == "__main__":
+    main()
