@@ -1,8 +1,11 @@
 // The page on which people look over the themes and the scales.
+//
+// The proof that it shows the right colors is built up from small pieces, each of which claims to
+// have the bytes that swatches_meaning.stet asks for.
 part swatches_meaning
 
 import markup
-import ./design { Brief, Gap, Name, Pairing, Scale, is_name }
+import ./design { Brief, Gap, Pairing, Scale, is_name }
 import ./exports { File }
 import ./report
 import ./rgb { Rgb }
@@ -31,30 +34,30 @@ pub fn page(scales: [Scale], verdicts: [Verdict]) -> File {
       if earlier is :made(made) { is_shown(made, html.text()) }
     }
 
-    append(edit html, match verdict {
+    html.add(match verdict {
       :made(made) => theme_section(made)
       :withheld(brief, troubles) => withheld_section(brief, troubles)
     })
   }
 
-  append(edit html, "<section>\n<h2>Scales</h2>\n{scales.map(scale_row)}</section>\n</html>\n")
+  html.add("<section>\n<h2>Scales</h2>\n{scales.map(scale_row)}</section>\n</html>\n")
   File { path: "swatches.html", contents: html.into_text() }
 }
 
 fn theme_section(made: Theme) -> Html {
   claim is_section(result.text(), made)
 
-  var html = section_start(made.brief.name)
-  append(edit html, "<h3>Roles</h3>\n<ul class=\"tiles roles\">\n")
+  var html: Html = "<section>\n<h2>{made.brief.name}</h2>\n"
+  html.add("<h3>Roles</h3>\n<ul class=\"tiles roles\">\n")
   for at, role in made.brief.roles {
-    append(edit html, tile(made.colors[at], role.name, report.origin(made, at)))
+    html.add(tile(made.colors[at], role.name, report.origin(made, at)))
   }
 
-  append(edit html, "</ul>\n<h3>Pairings</h3>\n<ul class=\"tiles pairings\">\n")
-  for pairing in made.brief.pairings { append(edit html, sample(made, pairing)) }
-  append(edit html, "</ul>\n")
-  if not made.brief.gaps.is_empty() { append(edit html, gap_list(made)) }
-  append(edit html, "</section>\n")
+  html.add("</ul>\n<h3>Pairings</h3>\n<ul class=\"tiles pairings\">\n")
+  for pairing in made.brief.pairings { html.add(sample(made, pairing)) }
+  html.add("</ul>\n")
+  if not made.brief.gaps.is_empty() { html.add(gap_list(made)) }
+  html.add("</section>\n")
   html
 }
 
@@ -62,23 +65,9 @@ fn gap_list(made: Theme) -> Html {
   claim every gap in made.brief.gaps { result.text().bytes.contains(gap_tile_start(made, gap)) }
 
   var html: Html = "<h3>Gaps</h3>\n<ul class=\"tiles gaps\">\n"
-  for gap in made.brief.gaps { append(edit html, gap_tile(made, gap)) }
-  append(edit html, "</ul>\n")
+  for gap in made.brief.gaps { html.add(gap_tile(made, gap)) }
+  html.add("</ul>\n")
   html
-}
-
-fn section_start(name: Name) -> Html {
-  claim result.text() == "<section>\n<h2>{name}</h2>\n"
-
-  "<section>\n<h2>{name}</h2>\n"
-}
-
-// This is `Html.add`, with the claims that the page's proof needs.
-fn append(edit html: Html, more: Html) {
-  claim html.text().bytes == (old html).text().bytes + more.text().bytes
-  claim html.text().bytes.contains(more.text())
-
-  html.add(more)
 }
 
 fn withheld_section(brief: Brief, troubles: [Trouble]) -> Html {
@@ -118,9 +107,10 @@ fn sample(made: Theme, pairing: Pairing) -> Html {
   bg = made.colors[pairing.background]
   contrast = made.brief.formula.contrast(fg, bg) else panic("a theme's pairings have contrasts")
   needed = pairing.needed.without_exponent()
-  roles = made.brief.roles
+  above = made.brief.roles[pairing.foreground].name
+  below = made.brief.roles[pairing.background].name
   var html = sample_chip(fg, bg)
-  html.add(caption(roles[pairing.foreground].name, roles[pairing.background].name))
+  html.add("<b>{above} on {below}</b>")
   html.add("\n<small>{report.contrast(contrast)}, needs {needed}</small></li>\n")
   html
 }
@@ -135,12 +125,6 @@ fn sample_chip(fg: Rgb, bg: Rgb) -> Html {
     """
 }
 
-fn caption(above: Name, below: Name) -> Html {
-  claim result.text() == "<b>{above} on {below}</b>"
-
-  "<b>{above} on {below}</b>"
-}
-
 fn gap_tile(made: Theme, gap: Gap) -> Html {
   claim result.text().bytes.starts_with(gap_tile_start(made, gap))
 
@@ -149,12 +133,12 @@ fn gap_tile(made: Theme, gap: Gap) -> Html {
   direction = gap.direction.name
   roles = made.brief.roles
   var html = gap_chip(own, other)
-  html.add(gap_caption(roles[gap.role].name, roles[gap.other].name))
+  html.add("<b>{roles[gap.role].name} from {roles[gap.other].name}</b>")
   html.add("\n<small>{gap.measure(own, other)} {direction}, needs {gap.needed}</small></li>\n")
   html
 }
 
-// These styles aren't in swatch_style.html, since a page with no gaps has to stay as it was.
+// These styles are inline, and not in swatch_style.html, so that only a page with gaps has them.
 fn gap_chip(left: Rgb, right: Rgb) -> Html {
   claim result.text().bytes == side_by_side(left, right)
 
@@ -166,14 +150,9 @@ fn gap_chip(left: Rgb, right: Rgb) -> Html {
     """
 }
 
+// This has its own function and claim because the prover can't match both colors in one string.
 fn half(color: Rgb) -> Html {
   claim result.text().bytes == filled_half(color)
 
   "<div style=\"flex: 1; background: rgb({color.red}, {color.green}, {color.blue})\"></div>"
-}
-
-fn gap_caption(role: Name, other: Name) -> Html {
-  claim result.text() == "<b>{role} from {other}</b>"
-
-  "<b>{role} from {other}</b>"
 }
