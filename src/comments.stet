@@ -15,9 +15,7 @@ fn split(line: Str) -> (Str, Str?) { line.cut_text(marker) }
 pub fn scanner(text: Str) -> Scanner { scan.new(text, scan.Comments { line: marker }) }
 
 // Returns whether the line has a comment, and nothing before it but an indent.
-pub fn is_whole_line(line: Str) -> Bool {
-  split(line) is (code, some(_)) and code.trim_start().is_empty()
-}
+pub fn is_whole_line(line: Str) -> Bool { line.trim_start().starts_with(marker) }
 
 pub data HiddenBreak { position: scan.Position, character: Char }
 
