@@ -35,12 +35,11 @@ None.
 - A contrast is shown rounded down to two places, even if it's negative.
 - What a gap has is counted in its own direction, and either way for `apart`. "At most" is the most that the two roles' pins and scales allow, whatever else is asked of them.
 - A theme's gaps are listed in the order declared. One with no gaps has no heading for them on the swatch page.
-- A withheld theme is reported on standard error and on the swatch page. Conflicts that share a pairing or a gap may come to light one run at a time.
+- Conflicts that share a pairing or a gap may come to light one run at a time.
 - A report lists its conflicts first, and then all the roles for which no shades were found, on one line. A conflict that may have an innocent pairing or gap is followed by a line that says so.
 
 ### The files
 - A block of system.css has a color even if an earlier block gives it too. Its roles are in the order declared, and the report counts the colors that it puts back.
-- A withheld theme's files from an earlier run are removed, since they may break the pairings that are declared now.
 - A mistake in the design leaves the earlier files as they were. After a disk error, they're either as they were or all new, unless a disk that can't swap two folders also fails to put them back.
 - If a crash on such a disk leaves no color-themes, the next run begins by putting the old one back.
 - Edits to generated files are overwritten. Empty folders and .DS_Store files in color-themes are dropped.
