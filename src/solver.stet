@@ -233,6 +233,7 @@ fn Search.cheapest_for_group(edit self, group: [Int], limit: Int) -> Answer? {
   mark = @trail.size
   var best: Answer? = none
   for attempt, (bound, option) in @ranked_options(role, group) {
+    // The prover can do without these, but then takes much longer.
     invariant @open == old @open and @trail == old @trail
     invariant if (old self).was_cut_short() { @was_cut_short() }
     invariant old @effort_to_give_up() - @effort_to_give_up() <= Search.spend_effort.calls.size

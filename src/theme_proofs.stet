@@ -122,10 +122,4 @@ proof fn rest_covers_the_fault(brief: Brief, troubles: [Trouble], rest: [Demand]
   }
 
   claim cover_the_fault(brief, troubles)
-
-  prove every colors: List<Rgb> {
-    if grants_all(brief, colors) and every demand in rest { meets(brief, demand, colors) } {
-      meet_the_rest(brief, troubles, colors)
-    }
-  }
 }
