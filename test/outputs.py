@@ -316,18 +316,14 @@ def test_large_design_blames_only_the_roles_at_fault():
     check_large(large_design())
 
 
-def test_large_design_with_a_system_statement():
+def test_large_design_with_system_css_replaces_a_small_one_and_is_replaced_whole():
+    check(example("harbor"), wcag, ["dark", "high-contrast", "light"])
     check_large(large_design() + "\nsystem light, dark: dark, contrast: light, dark-contrast: broken")
+    check(example("apca"), apca, ["dark", "light"])
 
 
 def test_large_design_with_gaps():
     check_large(large_design_with_gaps())
-
-
-def test_a_run_leaves_nothing_of_earlier_themes_roles_or_system_css():
-    check(example("harbor"), wcag, ["dark", "high-contrast", "light"])
-    check_large(large_design())
-    check(example("apca"), apca, ["dark", "light"])
 
 
 def test_tangled_design_is_written_with_a_warning():
